@@ -3,8 +3,11 @@
 pub module
 
 import ./core/layout
+import ./core/shapes
 
 pub type Cell = layout.Cell
 pub type Pair = layout.Pair
 pub type Layout = layout.Layout
 pub type LayoutError = layout.LayoutError
+pub type Grid = shapes.Grid
+pub type Circle = shapes.Circle
