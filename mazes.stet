@@ -4,6 +4,7 @@ pub module
 
 import ./core/layout
 import ./core/shapes
+import ./core/styles
 
 pub type Cell = layout.Cell
 pub type Pair = layout.Pair
@@ -11,3 +12,4 @@ pub type Layout = layout.Layout
 pub type LayoutError = layout.LayoutError
 pub type Grid = shapes.Grid
 pub type Circle = shapes.Circle
+pub type Style = styles.Style
