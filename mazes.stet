@@ -2,6 +2,7 @@
 
 pub module
 
+import ./core/fixed
 import ./core/layout
 import ./core/shapes
 import ./core/styles
@@ -13,3 +14,6 @@ pub type LayoutError = layout.LayoutError
 pub type Grid = shapes.Grid
 pub type Circle = shapes.Circle
 pub type Style = styles.Style
+pub type Fixed = fixed.Fixed
+pub type Refusal = fixed.Refusal
+pub type CutOff = fixed.CutOff
