@@ -2,18 +2,55 @@
 
 pub module
 
-import ./core/fixed
-import ./core/layout
+import random { Rng }
+import ./core/carving { carve_passages }
+import ./core/fixed as fixing
+import ./core/layout as layouts
+import ./core/passages { Passages }
 import ./core/shapes
 import ./core/styles
+import ./core/survey { Survey }
 
-pub type Cell = layout.Cell
-pub type Pair = layout.Pair
-pub type Layout = layout.Layout
-pub type LayoutError = layout.LayoutError
+pub type Cell = layouts.Cell
+pub type Pair = layouts.Pair
+pub type Layout = layouts.Layout
+pub type LayoutError = layouts.LayoutError
 pub type Grid = shapes.Grid
 pub type Circle = shapes.Circle
 pub type Style = styles.Style
-pub type Fixed = fixed.Fixed
-pub type Refusal = fixed.Refusal
-pub type CutOff = fixed.CutOff
+pub type Fixed = fixing.Fixed
+pub type Refusal = fixing.Refusal
+pub type CutOff = fixing.CutOff
+
+pub type Maze { pub readonly layout: Layout, pub readonly fixed: Fixed, open: Passages }
+
+// Carves a maze in which exactly one route joins any two cells. The same request and random numbers
+// give the same maze, and a refusal uses none of the numbers.
+pub fn carve(layout: Layout, style: Style, edit rng: Rng, fixed: Fixed = Fixed {}) -> Maze
+    fails Refusal {
+  fixed.check(layout)
+  open = carve_passages(layout, style, fixed, edit rng)
+
+  survey = Survey.of(open, 0)
+  if not survey.reaches_all() or not survey.uses_all(open) {
+    panic("carving left a cell out, or made a loop")
+  }
+
+  Maze { layout, fixed, open }
+}
+
+// Whether a passage joins two cells. None leads to a cell that the layout doesn't have.
+pub fn Maze.is_open(self, a: Cell, b: Cell) -> Bool { @open.is_open(a, b) }
+
+// Returns the cells that are one step from this one, in no particular order.
+pub fn Maze.neighbors(self, cell: Cell) -> [Cell] {
+  require @layout.has(cell)
+
+  @open.exits[cell]
+}
+
+// Returns the borders that are open, in ascending order.
+pub fn Maze.passages(self) -> List<Pair> { @layout.borders.filter(((a, b)) => @is_open(a, b)) }
+
+// Returns the borders that are shut, in ascending order.
+pub fn Maze.walls(self) -> List<Pair> { @layout.borders.filter(((a, b)) => not @is_open(a, b)) }

@@ -1,0 +1,42 @@
+// Opens a maze's passages, around the ones that are fixed.
+
+import graph { UnionFind }
+import random { Rng }
+import ./fixed { Fixed }
+import ./layout { Layout, Pair }
+import ./passages { Passages }
+import ./styles { Style, choose_borders }
+
+// `fixed` has to have passed its check.
+pub fn carve_passages(layout: Layout, style: Style, fixed: Fixed, edit rng: Rng) -> Passages {
+  (region_count, regions) = number_regions(layout.cell_count, fixed.passages)
+  borders = fixed.openable(layout).filter(((a, b)) => regions[a] != regions[b])
+  sides = borders.map(((a, b)) => (regions[a], regions[b]))
+
+  var passages = Passages.closed(layout.cell_count)
+  for (a, b) in fixed.passages { passages.open(a, b) }
+  for position in choose_borders(style, region_count, sides, edit rng) {
+    (a, b) = borders[position]
+    passages.open(a, b)
+  }
+
+  passages
+}
+
+// Cells that fixed passages join are one region. Returns the number of regions, and each cell's.
+fn number_regions(cell_count: Size, passages: [Pair]) -> (Size, List<Int>) {
+  var joined = UnionFind.new()
+  for (a, b) in passages { _ = joined.union(a, b) }
+
+  var count = 0, regions = List<Int>()
+  for cell, lowest in joined.labels(cell_count) {
+    if lowest == cell {
+      regions.push(count)
+      count += 1
+    } else {
+      regions.push(regions[lowest])
+    }
+  }
+
+  (count, regions)
+}

@@ -1,0 +1,95 @@
+// Small requests, and slow, plain answers to questions about them. It's written from the spec, and
+// uses none of the package's logic.
+
+import mazes { Fixed, Layout, Pair }
+import random
+
+pub type Border = apart | free | wall | passage
+
+pub data Request { cell_count: Int, touching: List<Pair> = [], fixed: Fixed = Fixed {} }
+
+// `borders` describes the pairs (0, 1), (0, 2), (1, 2), (0, 3) and so on. Any others are free.
+pub fn Request.new(cell_count: Int, borders: [Border]) -> Request {
+  var request = Request { cell_count }, position = 0
+  for b in 0..cell_count {
+    for a in 0..b {
+      border = borders.get(position) else Border.free
+      if border != :apart { request.touching.push((a, b)) }
+      if border == :wall { request.fixed.walls.push((b, a)) }
+      if border == :passage { request.fixed.passages.push((b, a)) }
+      position += 1
+    }
+  }
+
+  request
+}
+
+// Returns all 4,096 requests on four cells.
+pub fn tiny_requests() -> List<Request> {
+  List.filled_by(4_096, code => {
+    Request.new(4, List.filled_by(6, digit => Border.all[(code >> (2 * digit)) & 3]))
+  })
+}
+
+// A request that's generated. Its borders are mostly apart or free, so that most have a maze, and
+// those have few enough routes to list.
+pub data Sketch { seed: u32, cell_count: u8 } where 1 <= cell_count <= 10
+
+pub fn Sketch.request(self) -> Request {
+  var rng = random.new(@seed)
+  odds: List<Border> = [
+    :apart,
+    :apart,
+    :apart,
+    :apart,
+    :apart,
+    :free,
+    :free,
+    :free,
+    :wall,
+    :passage,
+  ]
+  Request.new(@cell_count, List.filled_by(45, _ => odds[rng.below(odds.size)]))
+}
+
+pub fn Request.layout(self) -> Layout { Layout.new(@cell_count, @touching) }
+
+pub fn joins(pairs: [Pair], a: Int, b: Int) -> Bool { pairs.has((a, b)) or pairs.has((b, a)) }
+
+// Returns every way from one cell to another that visits no cell twice.
+pub fn routes(passages: [Pair], from: Int, to: Int) -> List<List<Int>> {
+  var found = List<List<Int>>(), begun: List<List<Int>> = [[from]]
+  while begun.pop() is some(route) {
+    last = route[route.size - 1]
+    if last == to {
+      found.push(route)
+      continue
+    }
+
+    for (a, b) in passages {
+      if a == last and not route.has(b) { begun.push(route + [b]) }
+      if b == last and not route.has(a) { begun.push(route + [a]) }
+    }
+  }
+
+  found
+}
+
+// Whether these passages are a loopless maze that meets the request.
+pub fn Request.is_met_by(self, passages: [Pair]) -> Bool {
+  @is_respected_by(passages) and every a in 0..@cell_count {
+    every b in 0..a { routes(passages, a, b).size == 1 }
+  }
+}
+
+pub fn Request.is_respected_by(self, passages: [Pair]) -> Bool {
+  passages.all(((a, b)) => joins(@touching, a, b) and not joins(@fixed.walls, a, b))
+    and @fixed.passages.all(((a, b)) => joins(passages, a, b))
+}
+
+// Tries every set of passages.
+pub fn Request.can_be_met(self) -> Bool {
+  var choices: List<List<Pair>> = [[]]
+  for pair in @touching { choices = choices + choices.map(choice => choice + [pair]) }
+  choices.any(choice => @is_met_by(choice))
+}
