@@ -8,6 +8,7 @@ import ./core/fixed as fixing
 import ./core/layout as layouts
 import ./core/passages { Passages }
 import ./core/shapes
+import ./core/solution as solving { solve, suggest }
 import ./core/styles
 import ./core/survey { Survey }
 
@@ -21,8 +22,15 @@ pub type Style = styles.Style
 pub type Fixed = fixing.Fixed
 pub type Refusal = fixing.Refusal
 pub type CutOff = fixing.CutOff
+pub type Solution = solving.Solution
 
-pub type Maze { pub readonly layout: Layout, pub readonly fixed: Fixed, open: Passages }
+pub type Maze {
+  pub readonly layout: Layout,
+  pub readonly fixed: Fixed,
+  // The suggested entrance and exit, and the way between them.
+  pub readonly solution: Solution,
+  open: Passages,
+}
 
 // Carves a maze in which exactly one route joins any two cells. The same request and random numbers
 // give the same maze, and a refusal uses none of the numbers.
@@ -36,7 +44,7 @@ pub fn carve(layout: Layout, style: Style, edit rng: Rng, fixed: Fixed = Fixed {
     panic("carving left a cell out, or made a loop")
   }
 
-  Maze { layout, fixed, open }
+  Maze { layout, fixed, solution: suggest(open, survey), open }
 }
 
 // Whether a passage joins two cells. None leads to a cell that the layout doesn't have.
@@ -54,3 +62,10 @@ pub fn Maze.passages(self) -> List<Pair> { @layout.borders.filter(((a, b)) => @i
 
 // Returns the borders that are shut, in ascending order.
 pub fn Maze.walls(self) -> List<Pair> { @layout.borders.filter(((a, b)) => not @is_open(a, b)) }
+
+// Returns a shortest way between an entrance and an exit of the author's own choosing.
+pub fn Maze.solve_between(self, entrance: Cell, exit: Cell) -> Solution {
+  require @layout.has(entrance), @layout.has(exit)
+
+  solve(@open, Survey.of(@open, exit), entrance)
+}

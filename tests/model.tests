@@ -1,7 +1,7 @@
 // Small requests, and slow, plain answers to questions about them. It's written from the spec, and
 // uses none of the package's logic.
 
-import mazes { Fixed, Layout, Pair }
+import mazes { Fixed, Layout, Pair, Solution }
 import random
 
 pub type Border = apart | free | wall | passage
@@ -92,4 +92,29 @@ pub fn Request.can_be_met(self) -> Bool {
   var choices: List<List<Pair>> = [[]]
   for pair in @touching { choices = choices + choices.map(choice => choice + [pair]) }
   choices.any(choice => @is_met_by(choice))
+}
+
+// Returns the fewest steps from one cell to another.
+pub fn distance(passages: [Pair], from: Int, to: Int) -> Int {
+  fewest_cells = routes(passages, from, to).map(route => route.size).min() else panic("no route")
+  fewest_cells - 1
+}
+
+// Checks that a solution is a shortest route, and counts its wrong turns again.
+pub fn check_solution(passages: [Pair], cell_count: Int, solution: Solution) {
+  route = solution.route
+  expect routes(passages, solution.entrance, solution.exit).has(route)
+  expect solution.steps() == distance(passages, solution.entrance, solution.exit)
+
+  var wrong_turns = List.filled(route.size, 0)
+  for at in 0..route.size - 1 {
+    for other in 0..cell_count {
+      if not joins(passages, route[at], other) or route[..at].has(other) { continue }
+      if at + 1 + distance(passages, other, solution.exit) > solution.steps() {
+        wrong_turns[at] += 1
+      }
+    }
+  }
+
+  expect solution.wrong_turns == wrong_turns and solution.difficulty() == wrong_turns.sum()
 }

@@ -1,0 +1,45 @@
+// The way through a maze, and how hard it is to find.
+
+import ./layout { Cell }
+import ./passages { Passages }
+import ./survey { Survey }
+
+pub data Solution {
+  entrance: Cell,
+  exit: Cell,
+  // The cells from the entrance to the exit, including both.
+  route: List<Cell>,
+  // For each cell of the route, how many of its passages lead no nearer to the exit. The one that
+  // you came in by isn't counted, and there are none at the exit, since you've finished.
+  wrong_turns: List<Int>,
+}
+
+pub fn Solution.steps(self) -> Int { @route.size - 1 }
+
+// Returns the number of wrong turns along the whole route.
+pub fn Solution.difficulty(self) -> Int { @wrong_turns.sum() }
+
+// Returns a shortest way from `entrance` to the survey's goal.
+pub fn solve(passages: Passages, survey: Survey, entrance: Cell) -> Solution {
+  route = survey.route_from(entrance)
+  wrong_turns = count_wrong_turns(passages, survey, route)
+  Solution { entrance, exit: survey.goal, route, wrong_turns }
+}
+
+// Chooses an entrance and an exit, given a survey of the passages toward any cell. Where there are
+// no loops, the cell that's farthest from any other is always one end of a longest route.
+pub fn suggest(passages: Passages, survey: Survey) -> Solution {
+  to_exit = Survey.of(passages, survey.farthest())
+  solve(passages, to_exit, to_exit.farthest())
+}
+
+fn count_wrong_turns(passages: Passages, survey: Survey, route: [Cell]) -> List<Int> {
+  List.filled_by(route.size, at => {
+    cell = route[at]
+    if cell == survey.goal { return 0 }
+    passages.exits[cell].count(other => {
+      is_way_back = at > 0 and other == route[at - 1]
+      not is_way_back and survey.distances[other] >= survey.distances[cell]
+    })
+  })
+}
