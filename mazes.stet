@@ -6,6 +6,7 @@ import random { Rng }
 import ./core/carving { carve_passages }
 import ./core/fixed as fixing
 import ./core/layout as layouts
+import ./core/loops { open_dead_ends }
 import ./core/passages { Passages }
 import ./core/shapes
 import ./core/solution as solving { solve, suggest }
@@ -29,6 +30,7 @@ pub type Maze {
   pub readonly fixed: Fixed,
   // The suggested entrance and exit, and the way between them.
   pub readonly solution: Solution,
+  pub readonly loop_count: Size = 0,
   open: Passages,
 }
 
@@ -47,6 +49,27 @@ pub fn carve(layout: Layout, style: Style, edit rng: Rng, fixed: Fixed = Fixed {
   Maze { layout, fixed, solution: suggest(open, survey), open }
 }
 
+// Opens walls at dead ends, in a random order. Each adds one loop, and this returns how many it
+// added. It stops after `max_loops`, or once no more than `leave` dead ends are left. A dead end
+// stays if it has no wall that may be opened.
+//
+// If it adds any, it suggests a new entrance and exit, since a loop may be a shortcut between the
+// old ones. They're far apart, but no longer sure to be the farthest.
+pub fn Maze.remove_dead_ends(
+  edit self,
+  edit rng: Rng,
+  max_loops: Size = layouts.max_size,
+  leave: Size = 0,
+) -> Size {
+  added = open_dead_ends(edit @open, @fixed.openable(@layout), max_loops, leave, edit rng)
+  if added > 0 {
+    @loop_count += added
+    @solution = suggest(@open, Survey.of(@open, @solution.exit))
+  }
+
+  added
+}
+
 // Whether a passage joins two cells. None leads to a cell that the layout doesn't have.
 pub fn Maze.is_open(self, a: Cell, b: Cell) -> Bool { @open.is_open(a, b) }
 
@@ -62,6 +85,10 @@ pub fn Maze.passages(self) -> List<Pair> { @layout.borders.filter(((a, b)) => @i
 
 // Returns the borders that are shut, in ascending order.
 pub fn Maze.walls(self) -> List<Pair> { @layout.borders.filter(((a, b)) => not @is_open(a, b)) }
+
+// Returns the cells that have just one passage, in ascending order. The entrance and exit count
+// too.
+pub fn Maze.dead_ends(self) -> List<Cell> { @open.dead_ends() }
 
 // Returns a shortest way between an entrance and an exit of the author's own choosing.
 pub fn Maze.solve_between(self, entrance: Cell, exit: Cell) -> Solution {

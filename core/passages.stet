@@ -26,3 +26,9 @@ pub fn Passages.open(edit self, a: Cell, b: Cell) {
   @exits[a].push(b)
   @exits[b].push(a)
 }
+
+pub fn Passages.is_dead_end(self, cell: Cell) -> Bool { @exits[cell].size == 1 }
+
+pub fn Passages.dead_ends(self) -> List<Cell> {
+  List.filled_by(@exits.size, cell => cell).filter(cell => @is_dead_end(cell))
+}

@@ -118,3 +118,8 @@ pub fn check_solution(passages: [Pair], cell_count: Int, solution: Solution) {
 
   expect solution.wrong_turns == wrong_turns and solution.difficulty() == wrong_turns.sum()
 }
+
+pub fn dead_ends(passages: [Pair], cell_count: Int) -> List<Int> {
+  cells = List.filled_by(cell_count, cell => cell)
+  cells.filter(cell => passages.count(((a, b)) => a == cell or b == cell) == 1)
+}

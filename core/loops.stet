@@ -1,0 +1,52 @@
+// Removes dead ends, by opening walls.
+
+import random { Rng }
+import ./layout { Cell, Pair }
+import ./passages { Passages }
+
+// Opens some of the `openable` borders, each at a dead end, and returns how many. It stops after
+// `max_loops`, or once no more than `leave` dead ends are left.
+pub fn open_dead_ends(
+  edit passages: Passages,
+  openable: [Pair],
+  max_loops: Size,
+  leave: Size,
+  edit rng: Rng,
+) -> Size {
+  ways_out = ways_out_of_dead_ends(passages, openable)
+  var dead_ends = passages.dead_ends(), opened = 0
+  var remaining = dead_ends.size
+  rng.shuffle(edit dead_ends)
+  for cell in dead_ends {
+    if opened == max_loops or remaining <= leave { break }
+    if not passages.is_dead_end(cell) or ways_out[cell].is_empty() { continue }
+
+    other = choose_way_out(passages, ways_out[cell], edit rng)
+    remaining -= if passages.is_dead_end(other) { 2 } else { 1 }
+    passages.open(cell, other)
+    opened += 1
+  }
+
+  opened
+}
+
+// For each dead end, lists the cells that are behind a wall which may be opened. Such a list is
+// right for as long as its cell is a dead end.
+fn ways_out_of_dead_ends(passages: Passages, openable: [Pair]) -> List<List<Cell>> {
+  var ways_out = List.filled(passages.exits.size, List<Cell>())
+  for (a, b) in openable {
+    if passages.is_dead_end(a) and not passages.is_open(a, b) { ways_out[a].push(b) }
+    if passages.is_dead_end(b) and not passages.is_open(a, b) { ways_out[b].push(a) }
+  }
+
+  ways_out
+}
+
+// Prefers another dead end, so that one loop removes both.
+fn choose_way_out(passages: Passages, ways_out: [Cell], edit rng: Rng) -> Cell {
+  require not ways_out.is_empty()
+
+  dead_ends = ways_out.filter(cell => passages.is_dead_end(cell))
+  choices: [Cell] = if dead_ends.is_empty() { ways_out } else { dead_ends }
+  choices[rng.below(choices.size)]
+}

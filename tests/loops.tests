@@ -1,0 +1,82 @@
+import mazes { Fixed, Grid, Layout, Maze, Style, carve }
+import random { Rng }
+import ./model { Request, Sketch, check_solution, dead_ends, distance, joins }
+
+type Few = Int where 0 <= it <= 4
+data Round { max_loops: Few, leave: Few }
+
+fn remove_and_check(request: Request, edit maze: Maze, round: Round, edit rng: Rng) {
+  before = copy maze
+  added = maze.remove_dead_ends(edit rng, round.max_loops, round.leave)
+  passages = maze.passages()
+  left = dead_ends(passages, request.cell_count)
+
+  expect request.is_respected_by(passages)
+  expect before.passages().all(passage => passages.has(passage))
+  expect added <= round.max_loops and passages.size == before.passages().size + added
+  expect maze.loop_count == passages.size - (request.cell_count - 1)
+  expect maze.dead_ends() == left
+
+  // Each loop removed a dead end, and the last of them was needed.
+  expect left.size <= before.dead_ends().size - added
+  if before.dead_ends().size <= round.leave { expect added == 0 }
+  if added > 0 {
+    expect left.size >= round.leave - 1
+  } else {
+    expect maze.solution == before.solution
+  }
+
+  // It only stops short of both limits if no dead end has a wall that may be opened.
+  if added < round.max_loops and left.size > round.leave {
+    for (a, b) in maze.walls() {
+      if left.has(a) or left.has(b) { expect joins(request.fixed.walls, a, b) }
+    }
+  }
+
+  check_solution(passages, request.cell_count, maze.solution)
+  expect maze.solution.steps() >= distance(passages, before.solution.entrance, before.solution.exit)
+  for cell in 0..request.cell_count {
+    check_solution(passages, request.cell_count, maze.solve_between(cell, 0))
+  }
+}
+
+test "loops keep to the request and to their limits" (
+  sketch: Sketch,
+  style: Style,
+  rounds: [Round; 3],
+) {
+  request = sketch.request()
+  layout = request.layout()
+  var rng = random.new(sketch.seed)
+  var maze = carve(layout, style, edit rng, request.fixed) catch _ { return }
+  for round in rounds { remove_and_check(request, edit maze, round, edit rng) }
+}
+
+test "with no limits, a grid is left with no dead ends" {
+  var rng = random.new(1)
+  style = each(Style.all)
+  var maze = carve(Grid.square(20, 20).layout, style, edit rng)
+  before = maze.dead_ends().size
+  added = maze.remove_dead_ends(edit rng)
+  expect added <= before and maze.dead_ends().is_empty()
+
+  // Backtracking only turns back when it's boxed in, so its dead ends don't come in pairs.
+  if style != :backtracking { expect added < before }
+}
+
+test "a fixed wall keeps its dead ends" {
+  var rng = random.new(1)
+  var maze = carve(Grid.square(2, 2).layout, :merging, edit rng, Fixed { walls: [(1, 0)] })
+  expect maze.remove_dead_ends(edit rng) == 0 and maze.dead_ends() == [0, 1]
+}
+
+test "one loop removes two dead ends where it can" {
+  var rng = random.new(each(0..10))
+  layout = Layout.new(4, [(0, 1), (0, 2), (0, 3), (1, 2), (1, 3), (2, 3)])
+  var maze = carve(layout, :merging, edit rng, Fixed { passages: [(0, 1), (1, 2), (2, 3)] })
+  expect maze.remove_dead_ends(edit rng) == 1 and maze.is_open(0, 3)
+
+  // The maze is now a ring, so either way to the opposite cell is right.
+  expect maze.solve_between(0, 2).wrong_turns == [0, 0, 0]
+  expect maze.solve_between(0, 1).wrong_turns == [1, 0]
+}
