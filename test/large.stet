@@ -1,0 +1,46 @@
+// Carves large and awkward layouts in each style, and prints how long that took.
+
+import mazes { Circle, Fixed, Grid, Layout, Pair, Style, carve }
+import random
+
+fn try_layout(name: Str, layout: Layout, fixed: Fixed = Fixed {}) {
+  for style in Style.all {
+    var rng = random.new(1)
+    started = Clock.monotonic()
+    var maze = carve(layout, style, edit rng, fixed)
+    carved = Clock.monotonic()
+    loops = maze.remove_dead_ends(edit rng)
+    finished = Clock.monotonic()
+
+    if maze.passages().size != layout.cell_count - 1 + loops { panic("{name}: wrong passages") }
+    if fixed.walls.any(((a, b)) => maze.is_open(a, b)) { panic("{name}: a fixed wall is open") }
+    if not fixed.passages.all(((a, b)) => maze.is_open(a, b)) { panic("{name}: a passage is shut") }
+    times = "carved in {(carved - started).ms()} ms, loops in {(finished - carved).ms()} ms"
+    Console.print("{name}, {style}: {times}")
+  }
+}
+
+// Each cell touches all of the first `hubs` cells.
+fn around_hubs(cell_count: Int, hubs: Int) -> Layout {
+  var touching = List<Pair>()
+  for hub in 0..hubs {
+    for cell in hub + 1..cell_count { touching.push((hub, cell)) }
+  }
+
+  Layout.new(cell_count, touching)
+}
+
+fn main() {
+  try_layout("a million squares", Grid.square(1_000, 1_000).layout)
+  try_layout("a million hexagons", Grid.hexagonal(1_000, 1_000).layout)
+  try_layout("480 rings", Circle.new(480).layout)
+  try_layout("a thin strip", Grid.square(2, 5_000).layout)
+  try_layout("two cells that touch all others", around_hubs(300_000, 2))
+  try_layout("2,000 cells that all touch", around_hubs(2_000, 2_000))
+
+  // A corridor that's fixed from end to end, which every other cell has a border with.
+  grid = Grid.square(100_000, 3)
+  passages = List.filled_by(99_999, column => (grid.cell(column, 1), grid.cell(column + 1, 1)))
+  walls = List.filled_by(99_999, column => (grid.cell(column, 0), grid.cell(column + 1, 0)))
+  try_layout("a long fixed corridor", grid.layout, Fixed { walls, passages })
+}
