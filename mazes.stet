@@ -5,7 +5,7 @@ pub module
 import random { Rng }
 import ./core/carving { carve_passages }
 import ./core/fixed as fixing
-import ./core/layout as layouts
+import ./core/layout as layouts { lists }
 import ./core/loops { open_dead_ends }
 import ./core/passages { Passages }
 import ./core/shapes
@@ -33,11 +33,25 @@ pub type Maze {
   pub readonly loop_count: Size = 0,
   open: Passages,
 }
+  claim @open.exits.size == @layout.cell_count
+  // Fixed walls are shut, and fixed passages are open.
+  claim every (a, b) in @fixed.walls { not @open.joins(a, b) }
+  claim every (a, b) in @fixed.passages { @open.joins(a, b) }
+  // A passage only joins cells that touch.
+  claim every a: Cell {
+    every b: Cell {
+      if @open.joins(a, b) { lists(@layout.borders, a, b) }
+    }
+  }
 
 // Carves a maze in which exactly one route joins any two cells. The same request and random numbers
 // give the same maze, and a refusal uses none of the numbers.
 pub fn carve(layout: Layout, style: Style, edit rng: Rng, fixed: Fixed = Fixed {}) -> Maze
     fails Refusal {
+  claim if succeeds {
+    result.layout == layout and result.fixed == fixed and result.loop_count == 0
+  }
+
   fixed.check(layout)
   open = carve_passages(layout, style, fixed, edit rng)
 
@@ -61,6 +75,14 @@ pub fn Maze.remove_dead_ends(
   max_loops: Size = layouts.max_size,
   leave: Size = 0,
 ) -> Size {
+  claim @layout == old @layout and @fixed == old @fixed
+  claim result <= max_loops and @loop_count == old @loop_count + result
+  claim every a: Cell {
+    every b: Cell {
+      if (old self).open.joins(a, b) { @open.joins(a, b) }
+    }
+  }
+
   added = open_dead_ends(edit @open, @fixed.openable(@layout), max_loops, leave, edit rng)
   if added > 0 {
     @loop_count += added
@@ -71,20 +93,39 @@ pub fn Maze.remove_dead_ends(
 }
 
 // Whether a passage joins two cells. None leads to a cell that the layout doesn't have.
-pub fn Maze.is_open(self, a: Cell, b: Cell) -> Bool { @open.is_open(a, b) }
+pub fn Maze.is_open(self, a: Cell, b: Cell) -> Bool {
+  claim result == @open.joins(a, b)
+
+  @open.is_open(a, b)
+}
 
 // Returns the cells that are one step from this one, in no particular order.
 pub fn Maze.neighbors(self, cell: Cell) -> [Cell] {
   require @layout.has(cell)
+  claim every other: Cell { result.has(other) == @open.joins(cell, other) }
 
   @open.exits[cell]
 }
 
 // Returns the borders that are open, in ascending order.
-pub fn Maze.passages(self) -> List<Pair> { @layout.borders.filter(((a, b)) => @is_open(a, b)) }
+pub fn Maze.passages(self) -> List<Pair> {
+  claim every a: Cell {
+    every b: Cell { lists(result, a, b) == @open.joins(a, b) }
+  }
+
+  @layout.borders.filter(((a, b)) => @is_open(a, b))
+}
 
 // Returns the borders that are shut, in ascending order.
-pub fn Maze.walls(self) -> List<Pair> { @layout.borders.filter(((a, b)) => not @is_open(a, b)) }
+pub fn Maze.walls(self) -> List<Pair> {
+  claim every a: Cell {
+    every b: Cell {
+      lists(result, a, b) == (lists(@layout.borders, a, b) and not @open.joins(a, b))
+    }
+  }
+
+  @layout.borders.filter(((a, b)) => not @is_open(a, b))
+}
 
 // Returns the cells that have just one passage, in ascending order. The entrance and exit count
 // too.

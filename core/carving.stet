@@ -3,12 +3,21 @@
 import graph { UnionFind }
 import random { Rng }
 import ./fixed { Fixed }
-import ./layout { Layout, Pair }
+import ./layout { Cell, Layout, Pair }
 import ./passages { Passages }
 import ./styles { Style, choose_borders }
 
 // `fixed` has to have passed its check.
 pub fn carve_passages(layout: Layout, style: Style, fixed: Fixed, edit rng: Rng) -> Passages {
+  proved require every (a, b) in fixed.passages { fixed.allows(layout, a, b) }
+  claim result.exits.size == layout.cell_count
+  claim every (a, b) in fixed.passages { result.joins(a, b) }
+  claim every a: Cell {
+    every b: Cell {
+      if result.joins(a, b) { fixed.allows(layout, a, b) }
+    }
+  }
+
   (region_count, regions) = number_regions(layout.cell_count, fixed.passages)
   borders = fixed.openable(layout).filter(((a, b)) => regions[a] != regions[b])
   sides = borders.map(((a, b)) => (regions[a], regions[b]))

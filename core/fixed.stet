@@ -1,7 +1,7 @@
 // The walls and passages that an author fixes beforehand, and the reasons to refuse them.
 
 import graph { UnionFind }
-import ./layout { Cell, Layout, Pair, ordered }
+import ./layout { Cell, Layout, Pair, lists, ordered }
 import ./passages { Passages }
 import ./survey { Survey }
 
@@ -53,27 +53,44 @@ fn listed<T: Shown>(items: [T]) -> Text {
   if items.size > most_listed { "{first} and {items.size - most_listed} more" } else { first }
 }
 
+// Whether a passage may join two cells: they touch, and no wall is fixed between them.
+pub spec fn Fixed.allows(self, layout: Layout, a: Int, b: Int) -> Bool {
+  lists(layout.borders, a, b) and not lists(@walls, a, b)
+}
+
 // Returns the borders that aren't fixed walls.
 pub fn Fixed.openable(self, layout: Layout) -> List<Pair> {
+  claim every (a, b) in result { @allows(layout, a, b) }
+
   walls = Set.of(@walls.map(((a, b)) => ordered(a, b)))
   layout.borders.filter(border => not walls.has(border))
 }
 
 // Fails unless some maze on this layout keeps all of the walls and passages.
 pub fn Fixed.check(self, layout: Layout) fails Refusal {
+  claim if succeeds {
+    every (a, b) in @passages { @allows(layout, a, b) }
+  }
+
   walls = distinct(@walls.map(((a, b)) => ordered(a, b)))
   passages = distinct(@passages.map(((a, b)) => ordered(a, b)))
   all = walls + passages
+  prove every (a, b) in @walls { walls.has(ordered(a, b)) }
+  prove every (a, b) in @passages { passages.has(ordered(a, b)) }
 
   unknown = cells_of(all).filter(cell => not layout.has(cell))
   if not unknown.is_empty() { fail :unknown_cells(distinct(unknown)) }
 
   apart = all.filter(((a, b)) => not layout.touches(a, b))
   if not apart.is_empty() { fail :not_touching(distinct(apart)) }
+  prove every (a, b) in passages { layout.touches(a, b) }
+  prove every (a, b) in @passages { lists(layout.borders, a, b) }
 
   wall_set = Set.of(walls)
   both = passages.filter(passage => wall_set.has(passage))
   if not both.is_empty() { fail :wall_and_passage(both) }
+  prove every passage in passages { not walls.has(passage) }
+  prove every (a, b) in @passages { not lists(@walls, a, b) }
 
   if find_loop(layout, passages) is some(cells) { fail :passage_loop(cells) }
   if find_cut_off(layout, @openable(layout), walls) is some(cut_off) { fail :cut_off(cut_off) }
@@ -115,6 +132,8 @@ fn find_cut_off(layout: Layout, openable: [Pair], walls: [Pair]) -> CutOff? {
 fn cells_of(pairs: [Pair]) -> List<Cell> { pairs.flat_map(((a, b)) => [a, b]) }
 
 fn distinct<T: Ordered + Equal + Copy + Owned>(take items: List<T>) -> List<T> {
+  claim every item in old items { result.has(item) }
+
   items.sort()
   items.dedup()
   items

@@ -32,6 +32,15 @@ pub type Layout { pub readonly cell_count: Size, pub readonly borders: List<Pair
 // Makes a layout of numbered cells. A pair that's given twice counts once, and one that pairs a
 // cell with itself is left out, since no passage could go there.
 pub fn Layout.new(cell_count: Int, touching: [Pair]) -> Layout fails LayoutError {
+  claim if succeeds { result.cell_count == cell_count }
+  claim if succeeds {
+    every a: Cell {
+      every b: Cell {
+        lists(result.borders, a, b) == (a != b and lists(touching, a, b))
+      }
+    }
+  }
+
   if cell_count < 1 { fail :no_cells }
   if cell_count > max_size { fail :too_large }
 
@@ -71,10 +80,19 @@ pub fn Layout.of<T: Key + Copy + Owned>(cells: [T], neighbors: fn(T) -> List<T>)
 pub fn Layout.has(self, cell: Cell) -> Bool { 0 <= cell < @cell_count }
 
 pub fn Layout.touches(self, a: Cell, b: Cell) -> Bool {
+  claim if result { lists(@borders, a, b) }
+
   pair = ordered(a, b)
   @borders.get(@borders.partition_point(border => border < pair)) == pair
 }
 
 pub fn ordered(a: Cell, b: Cell) -> Pair {
   if a <= b { (a, b) } else { (b, a) }
+}
+
+// Whether one of the pairs is these two cells, either way round.
+pub spec fn lists(pairs: [Pair], a: Int, b: Int) -> Bool {
+  any pair in pairs {
+    (pair.0 == a and pair.1 == b) or (pair.0 == b and pair.1 == a)
+  }
 }

@@ -1,7 +1,7 @@
 // Removes dead ends, by opening walls.
 
 import random { Rng }
-import ./layout { Cell, Pair }
+import ./layout { Cell, Pair, lists }
 import ./passages { Passages }
 
 // Opens some of the `openable` borders, each at a dead end, and returns how many. It stops after
@@ -13,6 +13,18 @@ pub fn open_dead_ends(
   leave: Size,
   edit rng: Rng,
 ) -> Size {
+  claim result <= max_loops and passages.exits.size == old passages.exits.size
+  claim if result == 0 { passages == old passages }
+  claim every a: Cell {
+    every b: Cell {
+      if (old passages).joins(a, b) {
+        passages.joins(a, b)
+      } else if passages.joins(a, b) {
+        lists(openable, a, b)
+      }
+    }
+  }
+
   ways_out = ways_out_of_dead_ends(passages, openable)
   var dead_ends = passages.dead_ends(), opened = 0
   var remaining = dead_ends.size
@@ -33,6 +45,10 @@ pub fn open_dead_ends(
 // For each dead end, lists the cells that are behind a wall which may be opened. Such a list is
 // right for as long as its cell is a dead end.
 fn ways_out_of_dead_ends(passages: Passages, openable: [Pair]) -> List<List<Cell>> {
+  claim every cell, others in result {
+    every other in others { lists(openable, cell, other) }
+  }
+
   var ways_out = List.filled(passages.exits.size, List<Cell>())
   for (a, b) in openable {
     if passages.is_dead_end(a) and not passages.is_open(a, b) { ways_out[a].push(b) }
@@ -45,6 +61,7 @@ fn ways_out_of_dead_ends(passages: Passages, openable: [Pair]) -> List<List<Cell
 // Prefers another dead end, so that one loop removes both.
 fn choose_way_out(passages: Passages, ways_out: [Cell], edit rng: Rng) -> Cell {
   require not ways_out.is_empty()
+  claim ways_out.has(result)
 
   dead_ends = ways_out.filter(cell => passages.is_dead_end(cell))
   choices: [Cell] = if dead_ends.is_empty() { ways_out } else { dead_ends }

@@ -4,14 +4,30 @@ import ./layout { Cell }
 
 // `exits[cell]` has the cells that are one step from that cell.
 pub type Passages { pub readonly exits: List<List<Cell>> }
+  claim every cell, exits in @exits {
+    every other in exits {
+      other != cell and 0 <= other < @exits.size and @exits[other].has(cell)
+    }
+  }
+
+pub spec fn Passages.joins(self, a: Int, b: Int) -> Bool {
+  0 <= a < @exits.size and any other in @exits[a] { other == b }
+}
 
 pub fn Passages.closed(cell_count: Size) -> Passages {
+  claim result.exits.size == cell_count
+  claim every a: Cell {
+    every b: Cell { not result.joins(a, b) }
+  }
+
   Passages { exits: List.filled(cell_count, List<Cell>()) }
 }
 
 pub fn Passages.has_cell(self, cell: Cell) -> Bool { 0 <= cell < @exits.size }
 
 pub fn Passages.is_open(self, a: Cell, b: Cell) -> Bool {
+  claim result == @joins(a, b)
+
   if not @has_cell(a) or not @has_cell(b) { return false }
 
   // Searching the shorter list keeps this quick beside a cell that has a great many exits.
@@ -21,6 +37,12 @@ pub fn Passages.is_open(self, a: Cell, b: Cell) -> Bool {
 // Opens a passage, unless it's open already.
 pub fn Passages.open(edit self, a: Cell, b: Cell) {
   require @has_cell(a), @has_cell(b), a != b
+  claim @exits.size == old @exits.size
+  claim every x: Cell {
+    every y: Cell {
+      @joins(x, y) == ((old self).joins(x, y) or (x == a and y == b) or (x == b and y == a))
+    }
+  }
 
   if @is_open(a, b) { return }
   @exits[a].push(b)
