@@ -9,7 +9,7 @@ import ./core/layout as layouts { lists }
 import ./core/loops { open_dead_ends }
 import ./core/passages { Passages }
 import ./core/shapes
-import ./core/solution as solving { solve, suggest }
+import ./core/solution as solving { solve, solves, suggest }
 import ./core/styles
 import ./core/survey { Survey }
 
@@ -43,6 +43,8 @@ pub type Maze {
       if @open.joins(a, b) { lists(@layout.borders, a, b) }
     }
   }
+  // The solution is a route from the entrance to the exit, and no way between them is shorter.
+  claim solves(@solution, @open)
 
 // Carves a maze in which exactly one route joins any two cells. The same request and random numbers
 // give the same maze, and a refusal uses none of the numbers.
@@ -134,6 +136,7 @@ pub fn Maze.dead_ends(self) -> List<Cell> { @open.dead_ends() }
 // Returns a shortest way between an entrance and an exit of the author's own choosing.
 pub fn Maze.solve_between(self, entrance: Cell, exit: Cell) -> Solution {
   require @layout.has(entrance), @layout.has(exit)
+  claim result.entrance == entrance and result.exit == exit and solves(result, @open)
 
   solve(@open, Survey.of(@open, exit), entrance)
 }

@@ -2,7 +2,8 @@
 
 import ./layout { Cell }
 import ./passages { Passages }
-import ./survey { Survey }
+import ./routes { Trail, is_route, is_shortest_route, is_walk }
+import ./survey { Survey, no_shorter_walk }
 
 pub data Solution {
   entrance: Cell,
@@ -19,9 +20,24 @@ pub fn Solution.steps(self) -> Int { @route.size - 1 }
 // Returns the number of wrong turns along the whole route.
 pub fn Solution.difficulty(self) -> Int { @wrong_turns.sum() }
 
+pub spec fn solves(solution: Solution, passages: Passages) -> Bool {
+  is_shortest_route(passages, solution.route, solution.entrance, solution.exit)
+}
+
 // Returns a shortest way from `entrance` to the survey's goal.
 pub fn solve(passages: Passages, survey: Survey, entrance: Cell) -> Solution {
+  proved require survey.describes(passages)
+  claim result.entrance == entrance and result.exit == survey.goal and solves(result, passages)
+  claim result.route.size == survey.distances[entrance] + 1
+
   route = survey.route_from(entrance)
+  prove is_route(passages, route, entrance, survey.goal)
+  prove every other: Trail {
+    if is_walk(passages, other.cells, entrance, survey.goal) { route.size <= other.cells.size }
+  } by {
+    no_shorter_walk(passages, survey, other.cells, entrance)
+  }
+
   wrong_turns = count_wrong_turns(passages, survey, route)
   Solution { entrance, exit: survey.goal, route, wrong_turns }
 }
@@ -29,6 +45,8 @@ pub fn solve(passages: Passages, survey: Survey, entrance: Cell) -> Solution {
 // Chooses an entrance and an exit, given a survey of the passages toward any cell. Where there are
 // no loops, the cell that's farthest from any other is always one end of a longest route.
 pub fn suggest(passages: Passages, survey: Survey) -> Solution {
+  claim solves(result, passages)
+
   to_exit = Survey.of(passages, survey.farthest())
   solve(passages, to_exit, to_exit.farthest())
 }

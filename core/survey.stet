@@ -2,6 +2,7 @@
 
 import ./layout { Cell }
 import ./passages { Passages }
+import ./routes { is_walk }
 
 pub const unreached = -1
 
@@ -12,18 +13,101 @@ pub type Survey {
   pub readonly distances: List<Int>,
   pub readonly next: List<Cell>,
 }
+  claim leads_to_goal(@goal, @distances, @next)
+
+// Whether the goal is at distance 0, and every other reached cell's step gets one nearer.
+pub spec fn leads_to_goal(goal: Cell, distances: [Int], next: [Cell]) -> Bool {
+  next.size == distances.size
+    and 0 <= goal < distances.size
+    and distances[goal] == 0
+    and next[goal] == goal
+    and every cell, distance in distances {
+      cell == goal
+        or distance == unreached
+        or (distance > 0
+          and 0 <= next[cell] < distances.size
+          and distances[next[cell]] == distance - 1)
+    }
+}
+
+// Whether each step is through one of these passages, and no passage is a shortcut.
+pub spec fn Survey.describes(self, passages: Passages) -> Bool {
+  @distances.size == passages.exits.size and every cell, distance in @distances {
+    (if distance > 0 { passages.joins(cell, @next[cell]) })
+      and if distance != unreached { is_explored(passages, @distances, cell) }
+  }
+}
+
+// Whether all of a cell's neighbors have been reached, in at most one more step than it was.
+spec fn is_explored(passages: Passages, distances: [Int], cell: Int) -> Bool {
+  0 <= cell < passages.exits.size
+    and distances.size == passages.exits.size
+    and every other in passages.exits[cell] { 0 <= distances[other] <= distances[cell] + 1 }
+}
 
 // Searches breadth first.
 pub fn Survey.of(passages: Passages, goal: Cell) -> Survey {
   require passages.has_cell(goal)
+  claim result.goal == goal and result.describes(passages)
 
   var distances = List.filled(passages.exits.size, unreached)
   var next = List.filled(passages.exits.size, goal)
   var frontier: List<Cell> = [goal], beyond = List<Cell>(), distance = 0
   distances[goal] = 0
   while not frontier.is_empty() {
-    for cell in frontier {
-      for other in passages.exits[cell] {
+    invariant leads_to_goal(goal, distances, next) and distances.size == passages.exits.size
+    invariant distance >= 0 and beyond.is_empty()
+    invariant every c in frontier { 0 <= c < distances.size and distances[c] == distance }
+    invariant every c, d in distances {
+      d <= distance and if d == distance { frontier.has(c) }
+    }
+
+    invariant every c, d in distances {
+      if d > 0 { passages.joins(c, next[c]) }
+    }
+
+    invariant every c, d in distances {
+      if 0 <= d < distance { is_explored(passages, distances, c) }
+    }
+
+    for at, cell in frontier {
+      invariant leads_to_goal(goal, distances, next) and distances.size == passages.exits.size
+      invariant every c in frontier { 0 <= c < distances.size and distances[c] == distance }
+      invariant every c in beyond { 0 <= c < distances.size and distances[c] == distance + 1 }
+      invariant every c, d in distances {
+        d <= distance + 1
+          and (if d == distance { frontier.has(c) })
+          and if d == distance + 1 { beyond.has(c) }
+      }
+
+      invariant every c, d in distances {
+        if d > 0 { passages.joins(c, next[c]) }
+      }
+
+      invariant every c, d in distances {
+        if 0 <= d < distance { is_explored(passages, distances, c) }
+      }
+
+      invariant every i in 0..at { is_explored(passages, distances, frontier[i]) }
+
+      spec before = distances
+      for exit, other in passages.exits[cell] {
+        invariant leads_to_goal(goal, distances, next) and distances.size == passages.exits.size
+        invariant every c, d in distances {
+          d == before[c] or (before[c] == unreached and d == distance + 1)
+        }
+
+        invariant every c in beyond { 0 <= c < distances.size and distances[c] == distance + 1 }
+        invariant every c, d in distances {
+          if d == distance + 1 { beyond.has(c) }
+        }
+
+        invariant every c, d in distances {
+          if d > 0 { passages.joins(c, next[c]) }
+        }
+
+        invariant every i in 0..exit { distances[passages.exits[cell][i]] >= 0 }
+
         if distances[other] == unreached {
           distances[other] = distance + 1
           next[other] = cell
@@ -43,9 +127,25 @@ pub fn Survey.of(passages: Passages, goal: Cell) -> Survey {
 // Returns the cells from `start` to the goal, including both.
 pub fn Survey.route_from(self, start: Cell) -> List<Cell> {
   require 0 <= start < @distances.size, @distances[start] != unreached
+  claim result.size == @distances[start] + 1 and result[0] == start
+  claim every at, cell in result {
+    0 <= cell < @distances.size and @distances[cell] == @distances[start] - at
+  }
+
+  claim every at in 1..result.size { result[at] == @next[result[at - 1]] }
 
   var route: List<Cell> = [start], cell = start
   while cell != @goal {
+    invariant route.size >= 1
+      and route[0] == start
+      and route[route.size - 1] == cell
+      and @distances[cell] >= 0
+    invariant every at, c in route {
+      0 <= c < @distances.size and @distances[c] == @distances[start] - at
+    }
+
+    invariant every at in 1..route.size { route[at] == @next[route[at - 1]] }
+
     cell = @next[cell]
     route.push(cell)
   }
@@ -69,5 +169,17 @@ pub fn Survey.reaches_all(self) -> Bool { not @distances.has(unreached) }
 pub fn Survey.uses_all(self, passages: Passages) -> Bool {
   every cell, exits in passages.exits {
     exits.all(other => @next[cell] == other or @next[other] == cell)
+  }
+}
+
+// No walk to the goal is shorter than the survey's.
+pub proof fn no_shorter_walk(passages: Passages, survey: Survey, cells: [Int], from: Int) {
+  require survey.describes(passages), is_walk(passages, cells, from, survey.goal)
+  claim 0 <= survey.distances[from] < cells.size
+  decreases cells.size
+
+  if cells.size > 1 {
+    no_shorter_walk(passages, survey, cells[1..], cells[1])
+    prove passages.joins(cells[1], from)
   }
 }

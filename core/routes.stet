@@ -1,0 +1,28 @@
+// What the claims mean by a route. None of this is compiled.
+
+import ./passages { Passages }
+
+// Any list of cells, however long, for a claim to range over.
+pub spec data Trail { cells: List<Int> }
+
+// Whether these cells lead from one cell to another through open passages.
+pub spec fn is_walk(passages: Passages, cells: [Int], from: Int, to: Int) -> Bool {
+  cells.size >= 1
+    and cells[0] == from
+    and cells[cells.size - 1] == to
+    and (every cell in cells { 0 <= cell < passages.exits.size })
+    and every at in 1..cells.size { passages.joins(cells[at - 1], cells[at]) }
+}
+
+// A route is a walk that visits no cell twice.
+pub spec fn is_route(passages: Passages, cells: [Int], from: Int, to: Int) -> Bool {
+  is_walk(passages, cells, from, to) and every at in 0..cells.size {
+    every earlier in 0..at { cells[earlier] != cells[at] }
+  }
+}
+
+pub spec fn is_shortest_route(passages: Passages, cells: [Int], from: Int, to: Int) -> Bool {
+  is_route(passages, cells, from, to) and every other: Trail {
+    if is_walk(passages, other.cells, from, to) { cells.size <= other.cells.size }
+  }
+}
