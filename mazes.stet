@@ -8,10 +8,12 @@ import ./core/fixed as fixing
 import ./core/layout as layouts { lists }
 import ./core/loops { open_dead_ends }
 import ./core/passages { Passages }
+import ./core/routes { is_perfect }
 import ./core/shapes
 import ./core/solution as solving { solve, solves, suggest }
 import ./core/styles
 import ./core/survey { Survey }
+import ./core/trees { is_tree, tree_is_perfect }
 
 pub type Cell = layouts.Cell
 pub type Pair = layouts.Pair
@@ -43,6 +45,8 @@ pub type Maze {
       if @open.joins(a, b) { lists(@layout.borders, a, b) }
     }
   }
+  // Before loops are added, exactly one route joins any two cells.
+  claim if @loop_count == 0 { is_perfect(@open) }
   // The solution is a route from the entrance to the exit, and no way between them is shorter.
   claim solves(@solution, @open)
 
@@ -57,11 +61,13 @@ pub fn carve(layout: Layout, style: Style, edit rng: Rng, fixed: Fixed = Fixed {
   fixed.check(layout)
   open = carve_passages(layout, style, fixed, edit rng)
 
+  // The styles aren't proved, so what they made is checked. The proofs start from this check.
   survey = Survey.of(open, 0)
   if not survey.reaches_all() or not survey.uses_all(open) {
     panic("carving left a cell out, or made a loop")
   }
 
+  proof tree_is_perfect(survey, open)
   Maze { layout, fixed, solution: suggest(open, survey), open }
 }
 

@@ -26,3 +26,18 @@ pub spec fn is_shortest_route(passages: Passages, cells: [Int], from: Int, to: I
     if is_walk(passages, other.cells, from, to) { cells.size <= other.cells.size }
   }
 }
+
+// Whether exactly one route joins any two cells.
+pub spec fn is_perfect(passages: Passages) -> Bool {
+  every from in 0..passages.exits.size {
+    every to in 0..passages.exits.size { has_one_route(passages, from, to) }
+  }
+}
+
+pub spec fn has_one_route(passages: Passages, from: Int, to: Int) -> Bool {
+  any route: Trail {
+    is_route(passages, route.cells, from, to) and every other: Trail {
+      if is_route(passages, other.cells, from, to) { other.cells == route.cells }
+    }
+  }
+}

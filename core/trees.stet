@@ -1,0 +1,117 @@
+// Proofs about passages that form a tree. None of this is compiled.
+//
+// A survey that reaches every cell is a tree, with its goal at the root. "Up" is toward the goal,
+// and a cell is "deeper" than another if it's farther from the goal.
+
+import ./passages { Passages }
+import ./routes { Trail, has_one_route, is_perfect, is_route }
+import ./survey { Survey }
+
+pub spec fn spans(survey: Survey, passages: Passages) -> Bool {
+  survey.describes(passages) and every distance in survey.distances { distance >= 0 }
+}
+
+// Whether the passages are just those of the survey's tree.
+pub spec fn is_tree(survey: Survey, passages: Passages) -> Bool {
+  spans(survey, passages) and every cell, exits in passages.exits {
+    every other in exits { survey.next[cell] == other or survey.next[other] == cell }
+  }
+}
+
+spec fn is_reached(survey: Survey, cell: Int) -> Bool {
+  0 <= cell < survey.distances.size and survey.distances[cell] >= 0
+}
+
+// The route between two cells along the tree: the deeper end steps up, until the two meet.
+spec fn tree_route(survey: Survey, from: Int, to: Int) -> [Int] {
+  decreases (survey.distances.get(from) else 0) + (survey.distances.get(to) else 0)
+
+  if from == to or not is_reached(survey, from) or not is_reached(survey, to) { return [from] }
+  if survey.distances[from] >= survey.distances[to] {
+    [from] + tree_route(survey, survey.next[from], to)
+  } else {
+    tree_route(survey, from, survey.next[to]) + [to]
+  }
+}
+
+// It never repeats a cell, because all that lies between its ends is less deep than one of them.
+proof fn tree_route_is_route(survey: Survey, passages: Passages, from: Int, to: Int) {
+  require spans(survey, passages), is_reached(survey, from), is_reached(survey, to)
+  claim is_route(passages, tree_route(survey, from, to), from, to)
+  claim every cell in tree_route(survey, from, to) {
+    cell == from
+      or cell == to
+      or (survey.distances.get(cell) else 0) < max(survey.distances[from], survey.distances[to])
+  }
+
+  decreases survey.distances[from] + survey.distances[to]
+
+  if from != to {
+    if survey.distances[from] >= survey.distances[to] {
+      tree_route_is_route(survey, passages, survey.next[from], to)
+      prove passages.joins(from, survey.next[from])
+    } else {
+      tree_route_is_route(survey, passages, from, survey.next[to])
+      prove passages.joins(survey.next[to], to)
+    }
+  }
+}
+
+// A route that has stepped down can't step up, since that would take it back where it was. So if
+// its first step is down, so is its last, and if its last step is up, so was its first.
+proof fn rises_then_falls(survey: Survey, passages: Passages, cells: [Int], from: Int, to: Int) {
+  require is_tree(survey, passages), is_route(passages, cells, from, to), cells.size >= 2
+  claim cells[1] == survey.next[from]
+    or (cells[cells.size - 2] == survey.next[to] and survey.distances[from] < survey.distances[to])
+  claim cells[cells.size - 2] == survey.next[to] or survey.distances[from] > survey.distances[to]
+  decreases cells.size
+
+  prove passages.joins(from, cells[1])
+  prove survey.next[from] == cells[1] or survey.next[cells[1]] == from
+
+  if cells.size > 2 {
+    rises_then_falls(survey, passages, cells[1..], cells[1], to)
+    prove cells[2] != from
+  }
+}
+
+proof fn only_route(survey: Survey, passages: Passages, cells: [Int], from: Int, to: Int) {
+  require is_tree(survey, passages), is_route(passages, cells, from, to)
+  claim cells == tree_route(survey, from, to)
+  decreases cells.size
+
+  if cells.size >= 2 {
+    rises_then_falls(survey, passages, cells, from, to)
+    prove from != to
+    if survey.distances[from] >= survey.distances[to] {
+      only_route(survey, passages, cells[1..], survey.next[from], to)
+    } else {
+      only_route(survey, passages, cells[..cells.size - 1], from, survey.next[to])
+    }
+  }
+}
+
+proof fn one_route(survey: Survey, passages: Passages, from: Int, to: Int) {
+  require is_tree(survey, passages), is_reached(survey, from), is_reached(survey, to)
+  claim has_one_route(passages, from, to)
+
+  route = Trail { cells: tree_route(survey, from, to) }
+  tree_route_is_route(survey, passages, from, to)
+  prove is_route(passages, route.cells, from, to)
+  prove every other: Trail {
+    if is_route(passages, other.cells, from, to) { other.cells == route.cells }
+  } by {
+    only_route(survey, passages, other.cells, from, to)
+  }
+}
+
+pub proof fn tree_is_perfect(survey: Survey, passages: Passages) {
+  require is_tree(survey, passages)
+  claim is_perfect(passages)
+
+  prove every from in 0..passages.exits.size {
+    every to in 0..passages.exits.size { has_one_route(passages, from, to) }
+  } by {
+    one_route(survey, passages, from, to)
+  }
+}
