@@ -8,12 +8,12 @@ import ./core/fixed as fixing
 import ./core/layout as layouts { lists }
 import ./core/loops { open_dead_ends }
 import ./core/passages { Passages }
-import ./core/routes { is_perfect }
+import ./core/routes { is_longest, is_perfect }
 import ./core/shapes
 import ./core/solution as solving { solve, solves, suggest }
 import ./core/styles
 import ./core/survey { Survey }
-import ./core/trees { is_tree, tree_is_perfect }
+import ./core/trees { tree_is_perfect }
 
 pub type Cell = layouts.Cell
 pub type Pair = layouts.Pair
@@ -49,6 +49,8 @@ pub type Maze {
   claim if @loop_count == 0 { is_perfect(@open) }
   // The solution is a route from the entrance to the exit, and no way between them is shorter.
   claim solves(@solution, @open)
+  // Before loops are added, the entrance and exit are as far apart as possible.
+  claim if @loop_count == 0 { is_longest(@open, @solution.route) }
 
 // Carves a maze in which exactly one route joins any two cells. The same request and random numbers
 // give the same maze, and a refusal uses none of the numbers.

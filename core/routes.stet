@@ -41,3 +41,12 @@ pub spec fn has_one_route(passages: Passages, from: Int, to: Int) -> Bool {
     }
   }
 }
+
+// Whether no route, between any two cells, is longer than this one.
+pub spec fn is_longest(passages: Passages, cells: [Int]) -> Bool {
+  every other: Trail {
+    if other.cells.size > cells.size {
+      not is_route(passages, other.cells, other.cells[0], other.cells[other.cells.size - 1])
+    }
+  }
+}

@@ -2,8 +2,9 @@
 
 import ./layout { Cell }
 import ./passages { Passages }
-import ./routes { Trail, is_route, is_shortest_route, is_walk }
+import ./routes { Trail, is_longest, is_route, is_shortest_route, is_walk }
 import ./survey { Survey, no_shorter_walk }
+import ./trees { is_tree, second_survey_finds_longest }
 
 pub data Solution {
   entrance: Cell,
@@ -46,9 +47,15 @@ pub fn solve(passages: Passages, survey: Survey, entrance: Cell) -> Solution {
 // no loops, the cell that's farthest from any other is always one end of a longest route.
 pub fn suggest(passages: Passages, survey: Survey) -> Solution {
   claim solves(result, passages)
+  claim if is_tree(survey, passages) { is_longest(passages, result.route) }
 
   to_exit = Survey.of(passages, survey.farthest())
-  solve(passages, to_exit, to_exit.farthest())
+  solution = solve(passages, to_exit, to_exit.farthest())
+  prove if is_tree(survey, passages) { is_longest(passages, solution.route) } by {
+    second_survey_finds_longest(survey, to_exit, passages, solution.route)
+  }
+
+  solution
 }
 
 fn count_wrong_turns(passages: Passages, survey: Survey, route: [Cell]) -> List<Int> {

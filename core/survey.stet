@@ -155,6 +155,9 @@ pub fn Survey.route_from(self, start: Cell) -> List<Cell> {
 
 // Returns the lowest of the cells that are farthest from the goal.
 pub fn Survey.farthest(self) -> Cell {
+  claim 0 <= result < @distances.size
+    and every distance in @distances { distance <= @distances[result] }
+
   var farthest = @goal
   for cell, distance in @distances {
     if distance > @distances[farthest] { farthest = cell }

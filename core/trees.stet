@@ -4,18 +4,16 @@
 // and a cell is "deeper" than another if it's farther from the goal.
 
 import ./passages { Passages }
-import ./routes { Trail, has_one_route, is_perfect, is_route }
-import ./survey { Survey }
-
-pub spec fn spans(survey: Survey, passages: Passages) -> Bool {
-  survey.describes(passages) and every distance in survey.distances { distance >= 0 }
-}
+import ./routes { Trail, has_one_route, is_longest, is_perfect, is_route }
+import ./survey { Survey, no_shorter_walk }
 
 // Whether the passages are just those of the survey's tree.
 pub spec fn is_tree(survey: Survey, passages: Passages) -> Bool {
-  spans(survey, passages) and every cell, exits in passages.exits {
-    every other in exits { survey.next[cell] == other or survey.next[other] == cell }
-  }
+  survey.describes(passages)
+    and (every distance in survey.distances { distance >= 0 })
+    and every cell, exits in passages.exits {
+      every other in exits { survey.next[cell] == other or survey.next[other] == cell }
+    }
 }
 
 spec fn is_reached(survey: Survey, cell: Int) -> Bool {
@@ -36,7 +34,7 @@ spec fn tree_route(survey: Survey, from: Int, to: Int) -> [Int] {
 
 // It never repeats a cell, because all that lies between its ends is less deep than one of them.
 proof fn tree_route_is_route(survey: Survey, passages: Passages, from: Int, to: Int) {
-  require spans(survey, passages), is_reached(survey, from), is_reached(survey, to)
+  require survey.describes(passages), is_reached(survey, from), is_reached(survey, to)
   claim is_route(passages, tree_route(survey, from, to), from, to)
   claim every cell in tree_route(survey, from, to) {
     cell == from
@@ -113,5 +111,90 @@ pub proof fn tree_is_perfect(survey: Survey, passages: Passages) {
     every to in 0..passages.exits.size { has_one_route(passages, from, to) }
   } by {
     one_route(survey, passages, from, to)
+  }
+}
+
+// The number of steps in `tree_route`. Ends that are equally deep step up together here, so that
+// neither end is special.
+spec fn steps_apart(survey: Survey, a: Int, b: Int) -> Int {
+  claim result >= 0
+  decreases (survey.distances.get(a) else 0) + (survey.distances.get(b) else 0)
+
+  if a == b or not is_reached(survey, a) or not is_reached(survey, b) { return 0 }
+  if survey.distances[a] > survey.distances[b] { return 1 + steps_apart(survey, survey.next[a], b) }
+  if survey.distances[a] < survey.distances[b] { return 1 + steps_apart(survey, a, survey.next[b]) }
+  2 + steps_apart(survey, survey.next[a], survey.next[b])
+}
+
+proof fn tree_route_size(survey: Survey, from: Int, to: Int) {
+  require is_reached(survey, from), is_reached(survey, to)
+  claim tree_route(survey, from, to).size == steps_apart(survey, from, to) + 1
+  claim steps_apart(survey, from, to) == steps_apart(survey, to, from)
+  claim if to == survey.goal { steps_apart(survey, from, to) == survey.distances[from] }
+  decreases survey.distances[from] + survey.distances[to]
+
+  if from != to {
+    if survey.distances[from] >= survey.distances[to] {
+      tree_route_size(survey, survey.next[from], to)
+    } else {
+      tree_route_size(survey, from, survey.next[to])
+    }
+  }
+}
+
+// One of any two cells is at least as far from a cell that's no less deep as it is from the other.
+// To see that, step `deep` up, along with whichever of the two are as deep as it is.
+proof fn deep_cell_is_far(survey: Survey, deep: Int, a: Int, b: Int) {
+  require is_reached(survey, deep), is_reached(survey, a), is_reached(survey, b)
+  require survey.distances[deep] >= max(survey.distances[a], survey.distances[b])
+  claim steps_apart(survey, a, b) <= max(steps_apart(survey, a, deep), steps_apart(survey, b, deep))
+  decreases survey.distances[deep]
+
+  tree_route_size(survey, a, b)
+  if a != deep and b != deep and a != b {
+    a_up = if survey.distances[a] == survey.distances[deep] { survey.next[a] } else { a }
+    b_up = if survey.distances[b] == survey.distances[deep] { survey.next[b] } else { b }
+    deep_cell_is_far(survey, survey.next[deep], a_up, b_up)
+  }
+}
+
+// A second survey of a tree's passages measures the same routes.
+proof fn surveys_agree(survey: Survey, second: Survey, passages: Passages, cell: Int) {
+  require is_tree(survey, passages), second.describes(passages), is_reached(survey, cell)
+  claim second.distances[cell] == steps_apart(survey, cell, second.goal)
+
+  tree_route_is_route(survey, passages, cell, second.goal)
+  no_shorter_walk(passages, second, tree_route(survey, cell, second.goal), cell)
+  tree_route_is_route(second, passages, cell, second.goal)
+  only_route(survey, passages, tree_route(second, cell, second.goal), cell, second.goal)
+  tree_route_size(survey, cell, second.goal)
+  tree_route_size(second, cell, second.goal)
+}
+
+// Survey a tree again, toward its deepest cell. No route is longer than that survey's longest.
+pub proof fn second_survey_finds_longest(
+  survey: Survey,
+  second: Survey,
+  passages: Passages,
+  longest: [Int],
+) {
+  require is_tree(survey, passages), second.describes(passages)
+  require every distance in survey.distances { distance <= survey.distances[second.goal] }
+  require every distance in second.distances { distance < longest.size }
+  claim is_longest(passages, longest)
+
+  prove every other: Trail {
+    if other.cells.size > 0
+        and is_route(passages, other.cells, other.cells[0], other.cells[other.cells.size - 1]) {
+      other.cells.size <= longest.size
+    }
+  } by {
+    from = other.cells[0]
+    to = other.cells[other.cells.size - 1]
+    only_route(survey, passages, other.cells, from, to)
+    tree_route_size(survey, from, to)
+    deep_cell_is_far(survey, second.goal, from, to)
+    surveys_agree(survey, second, passages, from)
+    surveys_agree(survey, second, passages, to)
   }
 }
