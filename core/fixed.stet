@@ -75,22 +75,17 @@ pub fn Fixed.check(self, layout: Layout) fails Refusal {
   walls = distinct(@walls.map(((a, b)) => ordered(a, b)))
   passages = distinct(@passages.map(((a, b)) => ordered(a, b)))
   all = walls + passages
-  prove every (a, b) in @walls { walls.has(ordered(a, b)) }
-  prove every (a, b) in @passages { passages.has(ordered(a, b)) }
 
   unknown = cells_of(all).filter(cell => not layout.has(cell))
   if not unknown.is_empty() { fail :unknown_cells(distinct(unknown)) }
 
   apart = all.filter(((a, b)) => not layout.touches(a, b))
   if not apart.is_empty() { fail :not_touching(distinct(apart)) }
-  prove every (a, b) in passages { layout.touches(a, b) }
   prove every (a, b) in @passages { lists(layout.borders, a, b) }
 
   wall_set = Set.of(walls)
   both = passages.filter(passage => wall_set.has(passage))
   if not both.is_empty() { fail :wall_and_passage(both) }
-  prove every passage in passages { not walls.has(passage) }
-  prove every (a, b) in @passages { not lists(@walls, a, b) }
 
   if find_loop(layout, passages) is some(cells) { fail :passage_loop(cells) }
   if find_cut_off(layout, @openable(layout), walls) is some(cut_off) { fail :cut_off(cut_off) }

@@ -32,7 +32,6 @@ pub fn solve(passages: Passages, survey: Survey, entrance: Cell) -> Solution {
   claim result.route.size == survey.distances[entrance] + 1
 
   route = survey.route_from(entrance)
-  prove is_route(passages, route, entrance, survey.goal)
   prove every other: Trail {
     if is_walk(passages, other.cells, entrance, survey.goal) { route.size <= other.cells.size }
   } by {

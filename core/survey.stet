@@ -55,25 +55,9 @@ pub fn Survey.of(passages: Passages, goal: Cell) -> Survey {
   var frontier: List<Cell> = [goal], beyond = List<Cell>(), distance = 0
   distances[goal] = 0
   while not frontier.is_empty() {
-    invariant leads_to_goal(goal, distances, next) and distances.size == passages.exits.size
-    invariant distance >= 0 and beyond.is_empty()
-    invariant every c in frontier { 0 <= c < distances.size and distances[c] == distance }
-    invariant every c, d in distances {
-      d <= distance and if d == distance { frontier.has(c) }
-    }
-
-    invariant every c, d in distances {
-      if d > 0 { passages.joins(c, next[c]) }
-    }
-
-    invariant every c, d in distances {
-      if 0 <= d < distance { is_explored(passages, distances, c) }
-    }
-
     for at, cell in frontier {
-      invariant leads_to_goal(goal, distances, next) and distances.size == passages.exits.size
+      // `frontier` is the cells at this distance, and `beyond` is those found one step farther.
       invariant every c in frontier { 0 <= c < distances.size and distances[c] == distance }
-      invariant every c in beyond { 0 <= c < distances.size and distances[c] == distance + 1 }
       invariant every c, d in distances {
         d <= distance + 1
           and (if d == distance { frontier.has(c) })
@@ -84,6 +68,7 @@ pub fn Survey.of(passages: Passages, goal: Cell) -> Survey {
         if d > 0 { passages.joins(c, next[c]) }
       }
 
+      // All nearer cells have been explored, and so has the frontier up to here.
       invariant every c, d in distances {
         if 0 <= d < distance { is_explored(passages, distances, c) }
       }
@@ -95,15 +80,6 @@ pub fn Survey.of(passages: Passages, goal: Cell) -> Survey {
         invariant leads_to_goal(goal, distances, next) and distances.size == passages.exits.size
         invariant every c, d in distances {
           d == before[c] or (before[c] == unreached and d == distance + 1)
-        }
-
-        invariant every c in beyond { 0 <= c < distances.size and distances[c] == distance + 1 }
-        invariant every c, d in distances {
-          if d == distance + 1 { beyond.has(c) }
-        }
-
-        invariant every c, d in distances {
-          if d > 0 { passages.joins(c, next[c]) }
         }
 
         invariant every i in 0..exit { distances[passages.exits[cell][i]] >= 0 }
@@ -140,11 +116,6 @@ pub fn Survey.route_from(self, start: Cell) -> List<Cell> {
       and route[0] == start
       and route[route.size - 1] == cell
       and @distances[cell] >= 0
-    invariant every at, c in route {
-      0 <= c < @distances.size and @distances[c] == @distances[start] - at
-    }
-
-    invariant every at in 1..route.size { route[at] == @next[route[at - 1]] }
 
     cell = @next[cell]
     route.push(cell)
@@ -181,8 +152,5 @@ pub proof fn no_shorter_walk(passages: Passages, survey: Survey, cells: [Int], f
   claim 0 <= survey.distances[from] < cells.size
   decreases cells.size
 
-  if cells.size > 1 {
-    no_shorter_walk(passages, survey, cells[1..], cells[1])
-    prove passages.joins(cells[1], from)
-  }
+  if cells.size > 1 { no_shorter_walk(passages, survey, cells[1..], cells[1]) }
 }

@@ -47,7 +47,6 @@ proof fn tree_route_is_route(survey: Survey, passages: Passages, from: Int, to: 
   if from != to {
     if survey.distances[from] >= survey.distances[to] {
       tree_route_is_route(survey, passages, survey.next[from], to)
-      prove passages.joins(from, survey.next[from])
     } else {
       tree_route_is_route(survey, passages, from, survey.next[to])
       prove passages.joins(survey.next[to], to)
@@ -64,13 +63,10 @@ proof fn rises_then_falls(survey: Survey, passages: Passages, cells: [Int], from
   claim cells[cells.size - 2] == survey.next[to] or survey.distances[from] > survey.distances[to]
   decreases cells.size
 
-  prove passages.joins(from, cells[1])
+  // The first step is either up or down.
   prove survey.next[from] == cells[1] or survey.next[cells[1]] == from
 
-  if cells.size > 2 {
-    rises_then_falls(survey, passages, cells[1..], cells[1], to)
-    prove cells[2] != from
-  }
+  if cells.size > 2 { rises_then_falls(survey, passages, cells[1..], cells[1], to) }
 }
 
 proof fn only_route(survey: Survey, passages: Passages, cells: [Int], from: Int, to: Int) {
@@ -80,7 +76,6 @@ proof fn only_route(survey: Survey, passages: Passages, cells: [Int], from: Int,
 
   if cells.size >= 2 {
     rises_then_falls(survey, passages, cells, from, to)
-    prove from != to
     if survey.distances[from] >= survey.distances[to] {
       only_route(survey, passages, cells[1..], survey.next[from], to)
     } else {
@@ -95,7 +90,6 @@ proof fn one_route(survey: Survey, passages: Passages, from: Int, to: Int) {
 
   route = Trail { cells: tree_route(survey, from, to) }
   tree_route_is_route(survey, passages, from, to)
-  prove is_route(passages, route.cells, from, to)
   prove every other: Trail {
     if is_route(passages, other.cells, from, to) { other.cells == route.cells }
   } by {
@@ -150,7 +144,6 @@ proof fn deep_cell_is_far(survey: Survey, deep: Int, a: Int, b: Int) {
   claim steps_apart(survey, a, b) <= max(steps_apart(survey, a, deep), steps_apart(survey, b, deep))
   decreases survey.distances[deep]
 
-  tree_route_size(survey, a, b)
   if a != deep and b != deep and a != b {
     a_up = if survey.distances[a] == survey.distances[deep] { survey.next[a] } else { a }
     b_up = if survey.distances[b] == survey.distances[deep] { survey.next[b] } else { b }
