@@ -6,21 +6,22 @@ import ./layout { Cell, Layout, LayoutError, Pair, max_size }
 pub type Grid { pub readonly columns: Size, pub readonly rows: Size, pub readonly layout: Layout }
 
 pub fn Grid.square(columns: Int, rows: Int) -> Grid fails LayoutError {
-  Grid.of(columns, rows, (column, _) => (column, column))
+  Grid.of(columns, rows, is_staggered: false)
 }
 
 // The hexagons have a corner at the top. Rows 1, 3, 5 and so on are half a cell to the right.
 pub fn Grid.hexagonal(columns: Int, rows: Int) -> Grid fails LayoutError {
-  Grid.of(columns, rows, (column, row) => {
-    if row % 2 == 0 { (column - 1, column) } else { (column, column + 1) }
-  })
+  Grid.of(columns, rows, is_staggered: true)
 }
 
-// `below` gives the first and last columns of the next row that a cell would touch, if the grid had
-// no edge.
-fn Grid.of(columns: Int, rows: Int, below: fn(Int, Int) -> (Int, Int)) -> Grid fails LayoutError {
+// Where the rows are staggered, a cell touches two cells of the next row, and not just one.
+fn Grid.of(columns: Int, rows: Int, is_staggered: Bool) -> Grid fails LayoutError {
   if columns < 1 or rows < 1 { fail :no_cells }
   if columns > max_size / rows { fail :too_large }
+
+  // Too many borders would fill the memory before `Layout.new` could refuse them.
+  between_rows = if is_staggered { 2 * columns - 1 } else { columns }
+  if rows * (columns - 1) + (rows - 1) * between_rows > max_size { fail :too_large }
 
   var touching = List<Pair>()
   for row in 0..rows {
@@ -29,9 +30,10 @@ fn Grid.of(columns: Int, rows: Int, below: fn(Int, Int) -> (Int, Int)) -> Grid f
       if column + 1 < columns { touching.push((cell, cell + 1)) }
       if row + 1 == rows { continue }
 
-      (first, last) = below(column, row)
-      for other in first..=last {
-        if 0 <= other < columns { touching.push((cell, (row + 1) * columns + other)) }
+      touching.push((cell, cell + columns))
+      sideways = if row % 2 == 0 { -1 } else { 1 }
+      if is_staggered and 0 <= column + sideways < columns {
+        touching.push((cell, cell + columns + sideways))
       }
     }
   }
@@ -70,7 +72,9 @@ pub fn Circle.new(rings: Int) -> Circle fails LayoutError {
   for ring in 1..rings {
     if slots == 3 * ring { slots *= 2 }
     starts.push(starts[ring] + slots)
-    if starts[ring + 1] > max_size { fail :too_large }
+
+    // Each cell but the center adds two borders.
+    if 2 * (starts[ring + 1] - 1) > max_size { fail :too_large }
   }
 
   var touching = List<Pair>()

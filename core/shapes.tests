@@ -66,3 +66,9 @@ expect Grid.hexagonal(-2, -2) fails :no_cells
 expect Circle.new(0) fails :no_cells
 expect Grid.square(Int.max_value(), Int.max_value()) fails :too_large
 expect Circle.new(Int.max_value()) fails :too_large
+
+test "a shape with too many borders is refused before it takes any memory" {
+  expect Grid.square(30_000, 30_000) fails :too_large
+  expect Grid.hexagonal(20_000, 20_000) fails :too_large
+  expect Circle.new(20_000) fails :too_large
+}
