@@ -17,3 +17,23 @@
 5. In a maze with no loops, no two cells are farther apart than the entrance and the exit.
 6. The solution leads from the entrance to the exit through open passages, and no way is shorter.
 7. Adding loops never shuts a passage, and never adds more loops than I allowed.
+
+## Other rules
+- A layout has from 1 to 2^30 cells, and at most 2^30 borders. One cell is a maze, with a solution of
+  no steps.
+- A pair may be given twice or either way round, and the order of the pairs doesn't change the maze.
+- A cell that's said to touch itself is accepted, and that has no effect. A wall or a passage that's
+  fixed between cells which don't touch is refused, since it's likely to be a slip.
+- A layout that's in several parts is refused when it's carved, even with nothing fixed.
+- A refusal gives one kind of reason. It names every case of that kind, but only one loop.
+- The cells that are cut off are all but the largest part. Of equal parts, the one with the lowest
+  cell counts as the largest.
+- A refusal uses none of the random numbers.
+- Cells that fixed passages join are carved as one, so backtracking may leave them by any border.
+- A dead end is any cell with one passage, even the entrance or the exit.
+- A loop joins two dead ends where it can, so one fewer than `leave` may remain. A dead end stays if
+  it has no wall that may be opened.
+- Once there are loops, the entrance and exit are far apart, but may not be the farthest.
+- Neither the passage that you came in by nor one at the exit is a wrong turn.
+- Asking for the place, the neighbors or a solution of a cell that doesn't exist is the caller's
+  mistake, and panics. `is_open` and `touches` just answer false.
