@@ -87,11 +87,23 @@ pub fn Request.is_respected_by(self, passages: [Pair]) -> Bool {
     and @fixed.passages.all(((a, b)) => joins(passages, a, b))
 }
 
-// Tries every set of passages.
-pub fn Request.can_be_met(self) -> Bool {
+// Tries every set of passages, and returns those that meet the request.
+pub fn Request.mazes(self) -> List<List<Pair>> {
   var choices: List<List<Pair>> = [[]]
   for pair in @touching { choices = choices + choices.map(choice => choice + [pair]) }
-  choices.any(choice => @is_met_by(choice))
+  choices.filter(choice => @is_met_by(choice))
+}
+
+pub fn Request.can_be_met(self) -> Bool { not @mazes().is_empty() }
+
+// Returns the cells that these passages lead to from a cell, and that cell, in ascending order.
+pub fn reachable(passages: [Pair], from: Int) -> List<Int> {
+  var cells: List<Int> = [from]
+  while passages.first_where(((a, b)) => cells.has(a) != cells.has(b)) is some((a, b)) {
+    cells.push(if cells.has(a) { b } else { a })
+  }
+
+  cells.sorted()
 }
 
 // Returns the fewest steps from one cell to another.
