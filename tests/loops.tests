@@ -1,6 +1,7 @@
-import mazes { Fixed, Grid, Layout, Maze, Style, carve }
+import mazes { Fixed, Grid, Layout, Maze, Pair, Style, carve }
 import random { Rng }
 import ./model { Request, Sketch, check_solution, dead_ends, distance, joins }
+import ./odds { Odds, Tally, fits }
 
 type Few = Int where 0 <= it <= 4
 data Round { max_loops: Few, leave: Few }
@@ -79,4 +80,79 @@ test "one loop removes two dead ends where it can" {
   // The maze is now a ring, so either way to the opposite cell is right.
   expect maze.solve_between(0, 2).wrong_turns == [0, 0, 0]
   expect maze.solve_between(0, 1).wrong_turns == [1, 0]
+}
+
+// A loop starts at any dead end that has a wall which may be opened. It goes through any such wall,
+// but to another dead end if it can.
+fn add_loop_odds(request: Request, passages: [Pair], max_loops: Int, chance: F64, edit odds: Odds) {
+  ends = dead_ends(passages, request.cell_count)
+  shut = request.free_borders().filter(((a, b)) => not joins(passages, a, b))
+  starts = ends.filter(cell => shut.any(((a, b)) => a == cell or b == cell))
+  if max_loops == 0 or starts.is_empty() {
+    odds.get_or_insert(passages.sorted(), 0.0) += chance
+    return
+  }
+
+  for start in starts {
+    walls = shut.filter(((a, b)) => a == start or b == start)
+    shared_walls = walls.filter(((a, b)) => ends.has(a) and ends.has(b))
+    choices = if shared_walls.is_empty() { walls } else { shared_walls }
+    for wall in choices {
+      share = chance / F64(starts.size * choices.size)
+      add_loop_odds(request, passages + [wall], max_loops - 1, share, edit odds)
+    }
+  }
+}
+
+// Hexagons, where # is a fixed wall. Dead end 1 has walls to two other dead ends. Once it has
+// joined 0, dead end 2 is left with two walls to cells that aren't dead ends.
+//
+// 0   1   2 # 3
+//  \   \   \   \
+//   4 - 5 - 6 - 7
+//  /   /       /
+// 8   9 - 10  11
+test "no dead end or wall is favored, however few loops are allowed" {
+  touching = Grid.hexagonal(4, 3).layout.borders
+  passages: List<Pair> = [
+    (0, 4),
+    (1, 5),
+    (2, 6),
+    (3, 7),
+    (4, 5),
+    (5, 6),
+    (6, 7),
+    (4, 8),
+    (5, 9),
+    (9, 10),
+    (7, 11),
+  ]
+  request = Request { cell_count: 12, touching, fixed: Fixed { walls: [(2, 3)], passages } }
+  max_loops = each(1, 2, 12)
+
+  var rng = random.new(1), tally = Tally(), odds = Odds()
+  for _ in 0..10_000 {
+    var maze = carve(request.layout(), :merging, edit rng, request.fixed)
+    _ = maze.remove_dead_ends(edit rng, max_loops)
+    tally.increment(maze.passages())
+  }
+
+  add_loop_odds(request, passages, max_loops, 1.0, edit odds)
+  expect fits(tally, odds)
+}
+
+test "a few loops are spread over the whole of a large maze" {
+  grid = Grid.square(60, 60)
+  var rng = random.new(1)
+  var maze = carve(grid.layout, each(Style.all), edit rng)
+  walls = maze.walls()
+  expect maze.remove_dead_ends(edit rng, max_loops: 100) == 100
+
+  var quarters = [0; 4]
+  for (a, b) in walls {
+    (column, row) = grid.place(a)
+    if maze.is_open(a, b) { quarters[row / 30 * 2 + column / 30] += 1 }
+  }
+
+  expect quarters.all(loops => loops >= 10)
 }

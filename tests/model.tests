@@ -54,6 +54,11 @@ pub fn Sketch.request(self) -> Request {
 
 pub fn Request.layout(self) -> Layout { Layout.new(@cell_count, @touching) }
 
+// Returns the borders that aren't fixed walls.
+pub fn Request.free_borders(self) -> List<Pair> {
+  @touching.filter(((a, b)) => not joins(@fixed.walls, a, b))
+}
+
 pub fn joins(pairs: [Pair], a: Int, b: Int) -> Bool { pairs.has((a, b)) or pairs.has((b, a)) }
 
 // Returns every way from one cell to another that visits no cell twice.

@@ -3,12 +3,8 @@
 
 import mazes { Fixed, Grid, Pair, Style, carve }
 import random
-import ./model { Request, joins, reachable }
+import ./model { Request, reachable }
 import ./odds { Odds, Tally, even_odds, fits }
-
-fn Request.free_borders(self) -> List<Pair> {
-  @touching.filter(((a, b)) => not joins(@fixed.walls, a, b))
-}
 
 // Merging opens any border between cells that aren't joined yet.
 fn add_merging_odds(request: Request, passages: [Pair], chance: F64, edit odds: Odds) {
