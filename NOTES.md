@@ -33,7 +33,8 @@
 - A dead end is any cell with one passage, even the entrance or the exit.
 - A loop joins two dead ends where it can, so one fewer than `leave` may remain. A dead end stays if
   it has no wall that may be opened.
-- Once there are loops, the entrance and exit are far apart, but may not be the farthest.
+- Once there are loops, no cell is farther from the exit than the entrance is. Another two cells may
+  be farther apart, but no more than twice as far.
 - Neither the passage that you came in by nor one at the exit is a wrong turn.
 - Asking for the place, the neighbors or a solution of a cell that doesn't exist is the caller's
   mistake, and panics. `is_open` and `touches` just answer false.

@@ -88,6 +88,8 @@ For every layout, style and run of random numbers, in any maze that the package 
   layout, before and after loops are added.
 - A solution leads from its entrance to its exit through open passages, and no way is shorter.
 - Before loops are added, no two cells are farther apart than the suggested entrance and exit.
+- With or without loops, every cell leads to the suggested exit, and none is farther from it than the
+  entrance. No two cells are more than twice as far apart as those two.
 - Adding loops shuts no passage.
 
 `Layout.new` is also proved to make just the given pairs of different cells touch.

@@ -10,9 +10,9 @@ import ./core/loops { open_dead_ends }
 import ./core/passages { Passages }
 import ./core/routes { is_longest, is_perfect }
 import ./core/shapes
-import ./core/solution as solving { solve, solves, suggest }
+import ./core/solution as solving { is_far_apart, solve, solves, suggest }
 import ./core/styles
-import ./core/survey { Survey }
+import ./core/survey { Survey, still_reached }
 import ./core/trees { tree_is_perfect }
 
 pub type Cell = layouts.Cell
@@ -51,6 +51,8 @@ pub type Maze {
   claim solves(@solution, @open)
   // Before loops are added, the entrance and exit are as far apart as possible.
   claim if @loop_count == 0 { is_longest(@open, @solution.route) }
+  // Even with loops, they're at least half that far apart.
+  claim is_far_apart(@solution, @open)
 
 // Carves a maze in which exactly one route joins any two cells. The same request and random numbers
 // give the same maze, and a refusal uses none of the numbers.
@@ -78,7 +80,8 @@ pub fn carve(layout: Layout, style: Style, edit rng: Rng, fixed: Fixed = Fixed {
 // stays if it has no wall that may be opened.
 //
 // If it adds any, it suggests a new entrance and exit, since a loop may be a shortcut between the
-// old ones. They're far apart, but no longer sure to be the farthest.
+// old ones. No cell is farther from the exit than the entrance is, but another two may be farther
+// apart.
 pub fn Maze.remove_dead_ends(
   edit self,
   edit rng: Rng,
@@ -96,7 +99,12 @@ pub fn Maze.remove_dead_ends(
   added = open_dead_ends(edit @open, @fixed.openable(@layout), max_loops, leave, edit rng)
   if added > 0 {
     @loop_count += added
-    @solution = suggest(@open, Survey.of(@open, @solution.exit))
+    survey = Survey.of(@open, @solution.exit)
+    prove every cell in 0..@layout.cell_count { survey.distances[cell] >= 0 } by {
+      still_reached((old self).open, @open, survey, cell, @solution.route.size - 1)
+    }
+
+    @solution = suggest(@open, survey)
   }
 
   added

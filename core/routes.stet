@@ -50,3 +50,10 @@ pub spec fn is_longest(passages: Passages, cells: [Int]) -> Bool {
     }
   }
 }
+
+// Whether one cell can be reached from another in at most this many steps.
+pub spec fn is_within(passages: Passages, from: Int, to: Int, steps: Int) -> Bool {
+  any walk: Trail {
+    is_walk(passages, walk.cells, from, to) and walk.cells.size <= steps + 1
+  }
+}

@@ -2,9 +2,11 @@
 
 import ./layout { Cell }
 import ./passages { Passages }
-import ./routes { Trail, is_longest, is_route, is_shortest_route, is_walk }
+import ./routes { Trail, is_longest, is_route, is_shortest_route, is_walk, is_within }
 import ./survey { Survey, no_shorter_walk }
-import ./trees { is_tree, second_survey_finds_longest }
+import ./trees {
+  depth_limits_distances, is_tree, second_survey_finds_longest, second_survey_reaches_all,
+}
 
 pub data Solution {
   entrance: Cell,
@@ -23,6 +25,16 @@ pub fn Solution.difficulty(self) -> Int { @wrong_turns.sum() }
 
 pub spec fn solves(solution: Solution, passages: Passages) -> Bool {
   is_shortest_route(passages, solution.route, solution.entrance, solution.exit)
+}
+
+// Whether every cell leads to the exit, and none is farther from it than the entrance. No two cells
+// are then more than twice as far apart as the entrance and exit.
+pub spec fn is_far_apart(solution: Solution, passages: Passages) -> Bool {
+  steps = solution.route.size - 1
+  every from in 0..passages.exits.size {
+    is_within(passages, from, solution.exit, steps)
+      and every to in 0..passages.exits.size { is_within(passages, from, to, 2 * steps) }
+  }
 }
 
 // Returns a shortest way from `entrance` to the survey's goal.
@@ -45,7 +57,8 @@ pub fn solve(passages: Passages, survey: Survey, entrance: Cell) -> Solution {
 // Chooses an entrance and an exit, given a survey of the passages toward any cell. Where there are
 // no loops, the cell that's farthest from any other is always one end of a longest route.
 pub fn suggest(passages: Passages, survey: Survey) -> Solution {
-  claim solves(result, passages)
+  proved require survey.describes(passages), survey.reaches_all()
+  claim solves(result, passages) and is_far_apart(result, passages)
   claim if is_tree(survey, passages) { is_longest(passages, result.route) }
 
   to_exit = Survey.of(passages, survey.farthest())
@@ -54,6 +67,8 @@ pub fn suggest(passages: Passages, survey: Survey) -> Solution {
     second_survey_finds_longest(survey, to_exit, passages, solution.route)
   }
 
+  proof second_survey_reaches_all(survey, to_exit, passages)
+  proof depth_limits_distances(to_exit, passages, solution.route.size - 1)
   solution
 }
 

@@ -2,7 +2,7 @@
 
 import ./layout { Cell }
 import ./passages { Passages }
-import ./routes { is_walk }
+import ./routes { Trail, is_walk, is_within }
 
 pub const unreached = -1
 
@@ -153,4 +153,29 @@ pub proof fn no_shorter_walk(passages: Passages, survey: Survey, cells: [Int], f
   decreases cells.size
 
   if cells.size > 1 { no_shorter_walk(passages, survey, cells[1..], cells[1]) }
+}
+
+// A cell that led to the goal still does once more passages are open.
+pub proof fn still_reached(
+  before: Passages,
+  after: Passages,
+  survey: Survey,
+  from: Int,
+  steps: Int,
+) {
+  require survey.describes(after), is_within(before, from, survey.goal, steps)
+  require after.exits.size == before.exits.size
+  require every a: Cell {
+    every b: Cell {
+      if before.joins(a, b) { after.joins(a, b) }
+    }
+  }
+
+  claim survey.distances[from] >= 0
+
+  prove every walk: Trail {
+    if is_walk(before, walk.cells, from, survey.goal) { survey.distances[from] >= 0 }
+  } by {
+    no_shorter_walk(after, survey, walk.cells, from)
+  }
 }

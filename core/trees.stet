@@ -4,7 +4,7 @@
 // and a cell is "deeper" than another if it's farther from the goal.
 
 import ./passages { Passages }
-import ./routes { Trail, has_one_route, is_longest, is_perfect, is_route }
+import ./routes { Trail, has_one_route, is_longest, is_perfect, is_route, is_within }
 import ./survey { Survey, no_shorter_walk }
 
 // Whether the passages are just those of the survey's tree.
@@ -124,6 +124,7 @@ proof fn tree_route_size(survey: Survey, from: Int, to: Int) {
   require is_reached(survey, from), is_reached(survey, to)
   claim tree_route(survey, from, to).size == steps_apart(survey, from, to) + 1
   claim steps_apart(survey, from, to) == steps_apart(survey, to, from)
+  claim steps_apart(survey, from, to) <= survey.distances[from] + survey.distances[to]
   claim if to == survey.goal { steps_apart(survey, from, to) == survey.distances[from] }
   decreases survey.distances[from] + survey.distances[to]
 
@@ -189,5 +190,42 @@ pub proof fn second_survey_finds_longest(
     deep_cell_is_far(survey, second.goal, from, to)
     surveys_agree(survey, second, passages, from)
     surveys_agree(survey, second, passages, to)
+  }
+}
+
+// If one survey reaches every cell, so does any other of the same passages.
+pub proof fn second_survey_reaches_all(survey: Survey, second: Survey, passages: Passages) {
+  require survey.describes(passages), second.describes(passages)
+  require every distance in survey.distances { distance >= 0 }
+  claim every distance in second.distances { distance >= 0 }
+
+  prove every cell in 0..passages.exits.size { second.distances[cell] >= 0 } by {
+    tree_route_is_route(survey, passages, cell, second.goal)
+    no_shorter_walk(passages, second, tree_route(survey, cell, second.goal), cell)
+  }
+}
+
+// The way between two cells along the tree is no longer than the way through the goal.
+proof fn is_within_depths(survey: Survey, passages: Passages, from: Int, to: Int, steps: Int) {
+  require survey.describes(passages), is_reached(survey, from), is_reached(survey, to)
+  require survey.distances[from] + survey.distances[to] <= steps
+  claim is_within(passages, from, to, steps)
+
+  route = Trail { cells: tree_route(survey, from, to) }
+  tree_route_is_route(survey, passages, from, to)
+  tree_route_size(survey, from, to)
+  prove is_route(passages, route.cells, from, to) and route.cells.size <= steps + 1
+}
+
+pub proof fn depth_limits_distances(survey: Survey, passages: Passages, depth: Int) {
+  require survey.describes(passages), every distance in survey.distances { 0 <= distance <= depth }
+  claim every from in 0..passages.exits.size { is_within(passages, from, survey.goal, depth) } by {
+    is_within_depths(survey, passages, from, survey.goal, depth)
+  }
+
+  claim every from in 0..passages.exits.size {
+    every to in 0..passages.exits.size { is_within(passages, from, to, 2 * depth) }
+  } by {
+    is_within_depths(survey, passages, from, to, 2 * depth)
   }
 }

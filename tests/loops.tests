@@ -37,6 +37,7 @@ fn remove_and_check(request: Request, edit maze: Maze, round: Round, edit rng: R
   check_solution(passages, request.cell_count, maze.solution)
   expect maze.solution.steps() >= distance(passages, before.solution.entrance, before.solution.exit)
   for cell in 0..request.cell_count {
+    expect distance(passages, cell, maze.solution.exit) <= maze.solution.steps()
     check_solution(passages, request.cell_count, maze.solve_between(cell, 0))
   }
 }
@@ -80,6 +81,28 @@ test "one loop removes two dead ends where it can" {
   // The maze is now a ring, so either way to the opposite cell is right.
   expect maze.solve_between(0, 2).wrong_turns == [0, 0, 0]
   expect maze.solve_between(0, 1).wrong_turns == [1, 0]
+}
+
+test "a loop that joins the entrance to the exit moves them apart again" {
+  ring = Layout.new(12, List.filled_by(12, cell => (cell, (cell + 1) % 12)))
+  var rng = random.new(each(0..10))
+  var maze = carve(ring, each(Style.all), edit rng)
+  before = copy maze.solution
+  expect before.steps() == 11
+
+  expect maze.remove_dead_ends(edit rng) == 1 and maze.is_open(before.entrance, before.exit)
+  expect maze.solution.steps() == 6 and (maze.solution.entrance - maze.solution.exit).abs() == 6
+}
+
+test "with all of its loops, a grid's entrance and exit are still far apart" {
+  var rng = random.new(each(0..10))
+  var maze = carve(Grid.square(8, 8).layout, each(Style.all), edit rng)
+  before = copy maze.solution
+  _ = maze.remove_dead_ends(edit rng)
+  for cell in 0..64 {
+    expect maze.solve_between(cell, maze.solution.exit).steps() <= maze.solution.steps()
+    expect maze.solve_between(cell, before.exit).steps() <= maze.solution.steps()
+  }
 }
 
 // A loop starts at any dead end that has a wall which may be opened. It goes through any such wall,
