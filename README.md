@@ -90,9 +90,12 @@ For every layout, style and run of random numbers, in any maze that the package 
 - Before loops are added, no two cells are farther apart than the suggested entrance and exit.
 - With or without loops, every cell leads to the suggested exit, and none is farther from it than the
   entrance. No two cells are more than twice as far apart as those two.
-- Adding loops shuts no passage.
+- Adding loops shuts no passage. The number that `remove_dead_ends` returns is the number of passages
+  that it opened, and is at most `max_loops`.
+- `passages()` lists each passage once, and there are `cell_count - 1 + loop_count` of them.
 
-`Layout.new` is also proved to make just the given pairs of different cells touch.
+`Layout.new` is also proved to make just the given pairs of different cells touch, and
+`Layout.touches` to say just which do.
 
 **Checked on every call:** before loops are added, exactly one route joins any two cells. The carving
 styles aren't proved. `carve` checks what they made, and would panic rather than return a bad maze.
@@ -102,5 +105,5 @@ It's proved that a maze which passes that check has the rule.
 - That a request is refused only if no maze could meet it, that the cells named are responsible, and
   that carving ends and passes its check. Every request on four cells is compared with a search of
   all possible mazes, and refusals and mazes of up to ten cells are checked against a slow model.
-- The counts of wrong turns and loops, which dead ends are removed, and the limits on that.
-- The built-in layouts, `Layout.of`, `Layout.touches`, and the character of each style.
+- The counts of wrong turns, which dead ends are removed, and that `leave` is kept to.
+- The built-in layouts, `Layout.of`, and the character of each style.

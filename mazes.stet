@@ -4,8 +4,9 @@ pub module
 
 import random { Rng }
 import ./core/carving { carve_passages }
+import ./core/counting { count_open, count_tree }
 import ./core/fixed as fixing
-import ./core/layout as layouts { lists }
+import ./core/layout as layouts { is_ascending, lists }
 import ./core/loops { open_dead_ends }
 import ./core/passages { Passages }
 import ./core/routes { is_longest, is_perfect }
@@ -47,6 +48,8 @@ pub type Maze {
   }
   // Before loops are added, exactly one route joins any two cells.
   claim if @loop_count == 0 { is_perfect(@open) }
+  // Each loop is one passage more than it takes to join the cells.
+  claim count_open(@layout, @open) == @layout.cell_count - 1 + @loop_count
   // The solution is a route from the entrance to the exit, and no way between them is shorter.
   claim solves(@solution, @open)
   // Before loops are added, the entrance and exit are as far apart as possible.
@@ -72,6 +75,7 @@ pub fn carve(layout: Layout, style: Style, edit rng: Rng, fixed: Fixed = Fixed {
   }
 
   proof tree_is_perfect(survey, open)
+  proof count_tree(layout, survey, open)
   Maze { layout, fixed, solution: suggest(open, survey), open }
 }
 
@@ -90,13 +94,14 @@ pub fn Maze.remove_dead_ends(
 ) -> Size {
   claim @layout == old @layout and @fixed == old @fixed
   claim result <= max_loops and @loop_count == old @loop_count + result
+  claim @passages().size == (old self).passages().size + result
   claim every a: Cell {
     every b: Cell {
       if (old self).open.joins(a, b) { @open.joins(a, b) }
     }
   }
 
-  added = open_dead_ends(edit @open, @fixed.openable(@layout), max_loops, leave, edit rng)
+  added = open_dead_ends(edit @open, @layout, @fixed, max_loops, leave, edit rng)
   if added > 0 {
     @loop_count += added
     survey = Survey.of(@open, @solution.exit)
@@ -127,6 +132,7 @@ pub fn Maze.neighbors(self, cell: Cell) -> [Cell] {
 
 // Returns the borders that are open, in ascending order.
 pub fn Maze.passages(self) -> List<Pair> {
+  claim result.size == @layout.cell_count - 1 + @loop_count and is_ascending(result)
   claim every a: Cell {
     every b: Cell { lists(result, a, b) == @open.joins(a, b) }
   }
@@ -136,6 +142,7 @@ pub fn Maze.passages(self) -> List<Pair> {
 
 // Returns the borders that are shut, in ascending order.
 pub fn Maze.walls(self) -> List<Pair> {
+  claim is_ascending(result)
   claim every a: Cell {
     every b: Cell {
       lists(result, a, b) == (lists(@layout.borders, a, b) and not @open.joins(a, b))

@@ -28,6 +28,7 @@ pub LayoutError is Shown {
 pub type Layout { pub readonly cell_count: Size, pub readonly borders: List<Pair> }
   claim 1 <= @cell_count <= max_size and @borders.size <= max_size
   claim every border in @borders { 0 <= border.0 < border.1 < @cell_count }
+  claim is_ascending(@borders)
 
 // Makes a layout of numbered cells. A pair that's given twice counts once, and one that pairs a
 // cell with itself is left out, since no passage could go there.
@@ -80,7 +81,7 @@ pub fn Layout.of<T: Key + Copy + Owned>(cells: [T], neighbors: fn(T) -> List<T>)
 pub fn Layout.has(self, cell: Cell) -> Bool { 0 <= cell < @cell_count }
 
 pub fn Layout.touches(self, a: Cell, b: Cell) -> Bool {
-  claim if result { lists(@borders, a, b) }
+  claim result == lists(@borders, a, b)
 
   pair = ordered(a, b)
   @borders.get(@borders.partition_point(border => border < pair)) == pair
@@ -94,5 +95,12 @@ pub fn ordered(a: Cell, b: Cell) -> Pair {
 pub spec fn lists(pairs: [Pair], a: Int, b: Int) -> Bool {
   any pair in pairs {
     (pair.0 == a and pair.1 == b) or (pair.0 == b and pair.1 == a)
+  }
+}
+
+// Whether the pairs are in ascending order, with no repeats.
+pub spec fn is_ascending(pairs: [Pair]) -> Bool {
+  every at in 0..pairs.size {
+    every earlier in 0..at { pairs[earlier] < pairs[at] }
   }
 }

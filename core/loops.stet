@@ -1,41 +1,63 @@
 // Removes dead ends, by opening walls.
 
 import random { Rng }
-import ./layout { Cell, Pair, lists }
+import ./counting { count_open, opening_adds_one }
+import ./fixed { Fixed }
+import ./layout { Cell, Layout, Pair, lists }
 import ./passages { Passages }
 
-// Opens some of the `openable` borders, each at a dead end, and returns how many. It stops after
+// Opens some walls that aren't fixed, each at a dead end, and returns how many. It stops after
 // `max_loops`, or once no more than `leave` dead ends are left.
 pub fn open_dead_ends(
   edit passages: Passages,
-  openable: [Pair],
+  layout: Layout,
+  fixed: Fixed,
   max_loops: Size,
   leave: Size,
   edit rng: Rng,
 ) -> Size {
   claim result <= max_loops and passages.exits.size == old passages.exits.size
+  claim count_open(layout, passages) == count_open(layout, old passages) + result
   claim if result == 0 { passages == old passages }
   claim every a: Cell {
     every b: Cell {
       if (old passages).joins(a, b) {
         passages.joins(a, b)
       } else if passages.joins(a, b) {
-        lists(openable, a, b)
+        fixed.allows(layout, a, b)
       }
     }
   }
 
-  ways_out = ways_out_of_dead_ends(passages, openable)
+  ways_out = ways_out_of_dead_ends(passages, fixed.openable(layout))
   var dead_ends = passages.dead_ends(), opened = 0
   var remaining = dead_ends.size
   rng.shuffle(edit dead_ends)
   for cell in dead_ends {
+    invariant count_open(layout, passages) == count_open(layout, old passages) + opened
+    invariant every a: Cell {
+      every b: Cell {
+        if (old passages).joins(a, b) { passages.joins(a, b) }
+      }
+    }
+
     if opened == max_loops or remaining <= leave { break }
     if not passages.is_dead_end(cell) or ways_out[cell].is_empty() { continue }
 
     other = choose_way_out(passages, ways_out[cell], edit rng)
     remaining -= if passages.is_dead_end(other) { 2 } else { 1 }
+
+    // The cell's one passage is the one that it began with, so this wall is still shut.
+    prove not passages.joins(cell, other) by {
+      only_exit = (old passages).exits[cell][0]
+      prove (old passages).joins(cell, only_exit) and other != only_exit
+      prove passages.joins(cell, only_exit)
+      prove passages.exits[cell][0] == only_exit
+    }
+
+    spec before = passages
     passages.open(cell, other)
+    proof opening_adds_one(layout, before, passages, cell, other)
     opened += 1
   }
 
@@ -45,8 +67,13 @@ pub fn open_dead_ends(
 // For each dead end, lists the cells that are behind a wall which may be opened. Such a list is
 // right for as long as its cell is a dead end.
 fn ways_out_of_dead_ends(passages: Passages, openable: [Pair]) -> List<List<Cell>> {
+  claim result.size == passages.exits.size
   claim every cell, others in result {
-    every other in others { lists(openable, cell, other) }
+    every other in others {
+      lists(openable, cell, other)
+        and passages.is_dead_end(cell)
+        and not passages.joins(cell, other)
+    }
   }
 
   var ways_out = List.filled(passages.exits.size, List<Cell>())

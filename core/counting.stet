@@ -1,0 +1,95 @@
+// How many passages are open, and proofs about that. None of this is compiled.
+
+import ./layout { Cell, Layout, lists }
+import ./passages { Passages }
+import ./survey { Survey }
+import ./trees { is_tree }
+
+pub spec fn count_open(layout: Layout, passages: Passages) -> Int {
+  layout.borders.count(((a, b)) => passages.joins(a, b))
+}
+
+// Opening a border that was shut adds one to the count, since the layout lists it just once.
+pub proof fn opening_adds_one(layout: Layout, before: Passages, after: Passages, a: Cell, b: Cell) {
+  require lists(layout.borders, a, b), not before.joins(a, b)
+  require every x: Cell {
+    every y: Cell {
+      after.joins(x, y) == (before.joins(x, y) or (x == a and y == b) or (x == b and y == a))
+    }
+  }
+
+  claim count_open(layout, after) == count_open(layout, before) + 1
+
+  if layout.borders.find_where(border => border == (a, b) or border == (b, a)) is some(at) {
+    count_differs_at(
+      layout.borders,
+      at,
+      ((x, y)) => after.joins(x, y),
+      ((x, y)) => before.joins(x, y),
+    )
+  }
+}
+
+// Whether one of the first `cells` cells takes its step toward the goal across this border.
+spec fn is_stepped_over(survey: Survey, cells: Int, a: Int, b: Int) -> Bool {
+  (a < cells and survey.next.get(a) == b) or (b < cells and survey.next.get(b) == a)
+}
+
+// Each cell but the goal steps across a border of its own.
+proof fn count_steps(layout: Layout, survey: Survey, passages: Passages, cells: Int) {
+  require is_tree(survey, passages), 0 <= cells <= passages.exits.size
+  require every a: Cell {
+    every b: Cell {
+      if passages.joins(a, b) { lists(layout.borders, a, b) }
+    }
+  }
+
+  claim layout.borders.count(((a, b)) => is_stepped_over(survey, cells, a, b))
+    == if survey.goal < cells { cells - 1 } else { cells }
+  decreases cells
+
+  if cells > 0 {
+    cell = cells - 1
+    count_steps(layout, survey, passages, cell)
+    if cell == survey.goal {
+      count_same(
+        layout.borders,
+        ((a, b)) => is_stepped_over(survey, cells, a, b),
+        ((a, b)) => is_stepped_over(survey, cell, a, b),
+      )
+    } else {
+      next = survey.next[cell]
+      prove passages.joins(cell, next)
+      prove lists(layout.borders, cell, next)
+      prove survey.next[next] != cell
+      if layout.borders.find_where(border => border == (cell, next) or border == (next, cell))
+          is some(at) {
+        count_differs_at(
+          layout.borders,
+          at,
+          ((a, b)) => is_stepped_over(survey, cells, a, b),
+          ((a, b)) => is_stepped_over(survey, cell, a, b),
+        )
+      }
+    }
+  }
+}
+
+// A maze with no loops has one passage fewer than it has cells.
+pub proof fn count_tree(layout: Layout, survey: Survey, passages: Passages) {
+  require is_tree(survey, passages), passages.exits.size == layout.cell_count
+  require every a: Cell {
+    every b: Cell {
+      if passages.joins(a, b) { lists(layout.borders, a, b) }
+    }
+  }
+
+  claim count_open(layout, passages) == layout.cell_count - 1
+
+  count_steps(layout, survey, passages, layout.cell_count)
+  count_same(
+    layout.borders,
+    ((a, b)) => passages.joins(a, b),
+    ((a, b)) => is_stepped_over(survey, layout.cell_count, a, b),
+  )
+}
