@@ -6,6 +6,9 @@
   author who wants doors in the outer wall picks two cells, and asks for the solution between them.
 - **What if the fixed passages form a loop?** They can't all stay open while exactly one route joins
   any two cells, so the request is refused, even if the author meant to add loops later.
+- **Can a maze keep a wall between cells that don't touch?** No passage could ever go there, so you
+  might say that every maze does. Here a wall is a border that's shut, and those cells have no
+  border, so no maze has that wall and the request is refused. Rule 4 depends on this reading.
 - **What is a wrong turn once there are loops?** Here it's a passage that brings you no nearer to the
   exit. One that begins another route, just as short as the solution, isn't wrong.
 

@@ -1,26 +1,50 @@
-import mazes { Circle, Fixed, Grid, Layout, Refusal, Style, carve }
+import mazes { Circle, CutOff, Fixed, Grid, Layout, Pair, Refusal, Style, carve }
 import random
-import ./model { Request, Sketch, joins, tiny_requests }
+import ./model { Request, Sketch, joins, reachable, routes, tiny_requests }
 
-// Checks that the cells in a refusal really do rule out any maze.
+// Returns each pair once with its lower cell first, in ascending order.
+fn tidy(pairs: [Pair]) -> List<Pair> {
+  Set.of(pairs.map(((a, b)) => (min(a, b), max(a, b)))).keys().sorted()
+}
+
+fn cells_in(pairs: [Pair]) -> List<Int> {
+  Set.of(pairs.flat_map(((a, b)) => [a, b])).keys().sorted()
+}
+
+// Checks that a refusal gives the first reason that applies, and names just the cells behind it.
 fn check_refusal(request: Request, refusal: Refusal) {
-  match refusal {
-    :passage_loop(cells) => {
-      expect cells.size >= 3 and Set.of(cells).size == cells.size
-      for at, cell in cells {
-        expect joins(request.fixed.passages, cell, cells[(at + 1) % cells.size])
-      }
-    }
-    :cut_off(cut_off) => {
-      expect 0 < cut_off.cells.size < request.cell_count
-      for (a, b) in request.touching {
-        if cut_off.cells.has(a) != cut_off.cells.has(b) { expect cut_off.walls.has((a, b)) }
-      }
-
-      expect cut_off.walls.all(((a, b)) => joins(request.fixed.walls, a, b))
-    }
-    else => panic("the request was well formed, but {refusal}")
+  (walls, passages) = (tidy(request.fixed.walls), tidy(request.fixed.passages))
+  unknown = cells_in(walls + passages).filter(cell => not 0 <= cell < request.cell_count)
+  apart = tidy(walls + passages).filter(((a, b)) => not joins(request.touching, a, b))
+  both = walls.filter(wall => passages.has(wall))
+  if not unknown.is_empty() {
+    expect refusal == :unknown_cells(unknown) and refusal.cells() == unknown
+  } else if not apart.is_empty() {
+    expect refusal == :not_touching(apart) and refusal.cells() == cells_in(apart)
+  } else if not both.is_empty() {
+    expect refusal == :wall_and_passage(both) and refusal.cells() == cells_in(both)
+  } else if passages.any(((a, b)) => routes(passages, a, b).size > 1) {
+    check_loop(request, refusal)
+  } else {
+    check_cut_off(request, refusal)
   }
+}
+
+fn check_loop(request: Request, refusal: Refusal) {
+  :passage_loop(cells) = refusal else panic("the passages form a loop, but {refusal}")
+  expect cells.size >= 3 and Set.of(cells).size == cells.size and refusal.cells() == cells.sorted()
+  for at, cell in cells {
+    expect joins(request.fixed.passages, cell, cells[(at + 1) % cells.size])
+  }
+}
+
+fn check_cut_off(request: Request, refusal: Refusal) {
+  parts = List.filled_by(request.cell_count, cell => reachable(request.free_borders(), cell))
+  largest = parts.sorted_by(part => (-part.size, part[0]))[0]
+  cells = List.filled_by(request.cell_count, cell => cell).filter(cell => not largest.has(cell))
+  walls = tidy(request.fixed.walls).filter(((a, b)) => parts[a] != parts[b])
+  expect not cells.is_empty()
+  expect refusal == :cut_off(CutOff { cells, walls }) and refusal.cells() == cells
 }
 
 // Returns whether there was a maze, once it has checked the maze or the refusal.
@@ -29,10 +53,12 @@ fn carve_and_check(request: Request, style: Style, seed: Int) -> Bool {
   layout = request.layout()
   maze = carve(layout, style, edit rng, request.fixed) catch refusal {
     check_refusal(request, refusal)
+    expect request.fixed.check(layout) fails reason and reason == refusal
     expect rng.next() == untouched.next()
     return false
   }
 
+  expect request.fixed.check(layout) succeeds
   passages = maze.passages()
   expect request.is_met_by(passages)
   expect (passages + maze.walls()).sorted() == request.touching.sorted()
@@ -58,6 +84,28 @@ test "a maze meets its request, or the refusal shows that none could" (
   style: Style,
 ) {
   _ = carve_and_check(sketch.request(), style, sketch.seed)
+}
+
+// These slips name unknown cells and cells that don't touch, and repeat or contradict what's fixed.
+test "a request with slips in it is met, or refused for the first reason that applies" {
+  var rng = random.new(1)
+  for seed in 0..3_000 {
+    var request = Sketch { seed: u32(seed), cell_count: u8(rng.between(1, 10)) }.request()
+    for _ in 0..rng.between(1, 3) {
+      anywhere = (rng.between(-1, request.cell_count), rng.between(-1, request.cell_count))
+      (a, b) = if rng.chance(0.7) { rng.choice(request.touching) else anywhere } else { anywhere }
+      edit pairs = if rng.chance(0.5) { request.fixed.walls } else { request.fixed.passages }
+      pairs.push(if rng.chance(0.5) { (a, b) } else { (b, a) })
+    }
+
+    _ = carve_and_check(request, Style.all[seed % 3], seed)
+  }
+}
+
+test "cells at the ends of Int's range are refused like any other unknown cells" {
+  far: List<Pair> = [(Int.max_value(), Int.min_value()), (0, 1 << 32)]
+  fixed = each(Fixed { walls: far }, Fixed { passages: far })
+  expect not carve_and_check(Request { cell_count: 2, touching: [(0, 1)], fixed }, :merging, 1)
 }
 
 test "one cell is a maze" {

@@ -87,8 +87,10 @@ pub fn Request.is_met_by(self, passages: [Pair]) -> Bool {
   }
 }
 
+// A wall can only stand between cells that touch.
 pub fn Request.is_respected_by(self, passages: [Pair]) -> Bool {
   passages.all(((a, b)) => joins(@touching, a, b) and not joins(@fixed.walls, a, b))
+    and @fixed.walls.all(((a, b)) => joins(@touching, a, b))
     and @fixed.passages.all(((a, b)) => joins(passages, a, b))
 }
 
