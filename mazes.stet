@@ -9,6 +9,7 @@ import ./core/fixed as fixing
 import ./core/layout as layouts { is_ascending, lists }
 import ./core/loops { open_dead_ends }
 import ./core/passages { Passages }
+import ./core/reasons { explains }
 import ./core/routes { is_longest, is_perfect }
 import ./core/shapes
 import ./core/solution as solving { is_far_apart, solve, solves, suggest }
@@ -64,6 +65,8 @@ pub fn carve(layout: Layout, style: Style, edit rng: Rng, fixed: Fixed = Fixed {
   claim if succeeds {
     result.layout == layout and result.fixed == fixed and result.loop_count == 0
   }
+
+  claim if fails refusal { explains(refusal, layout, fixed) }
 
   fixed.check(layout)
   open = carve_passages(layout, style, fixed, edit rng)

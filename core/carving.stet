@@ -22,8 +22,7 @@ pub fn carve_passages(layout: Layout, style: Style, fixed: Fixed, edit rng: Rng)
   borders = fixed.openable(layout).filter(((a, b)) => regions[a] != regions[b])
   sides = borders.map(((a, b)) => (regions[a], regions[b]))
 
-  var passages = Passages.closed(layout.cell_count)
-  for (a, b) in fixed.passages { passages.open(a, b) }
+  var passages = Passages.of(layout.cell_count, fixed.passages)
   for position in choose_borders(style, region_count, sides, edit rng) {
     (a, b) = borders[position]
     passages.open(a, b)

@@ -1,8 +1,13 @@
 // The walls and passages that an author fixes beforehand, and the reasons to refuse them.
 
 import graph { UnionFind }
-import ./layout { Cell, Layout, Pair, lists, ordered }
+import ./layout { Cell, Layout, Pair, is_ascending, lists, ordered }
 import ./passages { Passages }
+import ./reasons {
+  are_parted, count_part, explains, is_all_but, is_cut_off, is_in_largest_part, is_loop, is_sealed,
+  mentions, part_size,
+}
+import ./routes { Trail }
 import ./survey { Survey }
 
 pub data Fixed { walls: List<Pair> = [], passages: List<Pair> = [] }
@@ -26,6 +31,14 @@ pub data CutOff { cells: List<Cell>, walls: List<Pair> }
 
 // Returns the cells that are responsible, in ascending order.
 pub fn Refusal.cells(self) -> List<Cell> {
+  claim every cell: Cell {
+    result.has(cell) == match self {
+      :unknown_cells(cells) | :passage_loop(cells) => cells.has(cell)
+      :not_touching(pairs) | :wall_and_passage(pairs) => mentions(pairs, cell)
+      :cut_off(cut_off) => cut_off.cells.has(cell)
+    }
+  }
+
   match self {
     :unknown_cells(cells) | :passage_loop(cells) => distinct(cells)
     :not_touching(pairs) | :wall_and_passage(pairs) => distinct(cells_of(pairs))
@@ -61,6 +74,7 @@ pub spec fn Fixed.allows(self, layout: Layout, a: Int, b: Int) -> Bool {
 // Returns the borders that aren't fixed walls.
 pub fn Fixed.openable(self, layout: Layout) -> List<Pair> {
   claim every (a, b) in result { @allows(layout, a, b) }
+  claim every (a, b) in layout.borders { result.has((a, b)) or lists(@walls, a, b) }
 
   walls = Set.of(@walls.map(((a, b)) => ordered(a, b)))
   layout.borders.filter(border => not walls.has(border))
@@ -72,62 +86,197 @@ pub fn Fixed.check(self, layout: Layout) fails Refusal {
     every (a, b) in @passages { @allows(layout, a, b) }
   }
 
-  walls = distinct(@walls.map(((a, b)) => ordered(a, b)))
-  passages = distinct(@passages.map(((a, b)) => ordered(a, b)))
-  all = walls + passages
+  claim if succeeds {
+    every (a, b) in @walls { lists(layout.borders, a, b) }
+  }
 
-  unknown = cells_of(all).filter(cell => not layout.has(cell))
-  if not unknown.is_empty() { fail :unknown_cells(distinct(unknown)) }
+  claim if fails refusal { explains(refusal, layout, self) }
 
-  apart = all.filter(((a, b)) => not layout.touches(a, b))
-  if not apart.is_empty() { fail :not_touching(distinct(apart)) }
-  prove every (a, b) in @passages { lists(layout.borders, a, b) }
+  walls = tidy(@walls)
+  passages = tidy(@passages)
 
-  wall_set = Set.of(walls)
-  both = passages.filter(passage => wall_set.has(passage))
+  unknown = find_unknown(layout, walls, passages)
+  if not unknown.is_empty() { fail :unknown_cells(unknown) }
+
+  apart = find_apart(layout, walls, passages)
+  if not apart.is_empty() { fail :not_touching(apart) }
+
+  both = find_both(walls, passages)
   if not both.is_empty() { fail :wall_and_passage(both) }
 
   if find_loop(layout, passages) is some(cells) { fail :passage_loop(cells) }
-  if find_cut_off(layout, @openable(layout), walls) is some(cut_off) { fail :cut_off(cut_off) }
+  if find_cut_off(layout, self, walls) is some(cut_off) { fail :cut_off(cut_off) }
+}
+
+// Returns each pair once, with its lower cell first, in ascending order.
+fn tidy(pairs: [Pair]) -> List<Pair> {
+  claim is_ascending(result) and every (a, b) in result { a <= b }
+  claim every a: Cell {
+    every b: Cell { lists(result, a, b) == lists(pairs, a, b) }
+  }
+
+  claim every cell: Cell { mentions(result, cell) == mentions(pairs, cell) }
+
+  distinct(pairs.map(((a, b)) => ordered(a, b)))
+}
+
+fn find_unknown(layout: Layout, walls: [Pair], passages: [Pair]) -> List<Cell> {
+  claim every cell: Cell {
+    result.has(cell)
+      == ((mentions(walls, cell) or mentions(passages, cell)) and not layout.has(cell))
+  }
+
+  distinct((cells_of(walls) + cells_of(passages)).filter(cell => not layout.has(cell)))
+}
+
+fn find_apart(layout: Layout, walls: [Pair], passages: [Pair]) -> List<Pair> {
+  claim every a: Cell {
+    every b: Cell {
+      lists(result, a, b)
+        == ((lists(walls, a, b) or lists(passages, a, b)) and not lists(layout.borders, a, b))
+    }
+  }
+
+  distinct((walls + passages).filter(((a, b)) => not layout.touches(a, b)))
+}
+
+fn find_both(walls: [Pair], passages: [Pair]) -> List<Pair> {
+  proved require (every (a, b) in walls { a <= b }), every (a, b) in passages { a <= b }
+  claim every a: Cell {
+    every b: Cell {
+      lists(result, a, b) == (lists(walls, a, b) and lists(passages, a, b))
+    }
+  }
+
+  wall_set = Set.of(walls)
+  passages.filter(passage => wall_set.has(passage))
 }
 
 fn find_loop(layout: Layout, passages: [Pair]) -> List<Cell>? {
+  proved require is_ascending(passages), every (a, b) in passages { a < b }
+  claim if result is some(cells) { is_loop(passages, cells) }
+
   var joined = UnionFind.new()
   for position, (a, b) in passages {
     if joined.union(a, b) { continue }
 
     // The earlier passages already lead from a to b.
-    var earlier = Passages.closed(layout.cell_count)
-    for (from, to) in passages[..position] { earlier.open(from, to) }
+    earlier = Passages.of(layout.cell_count, passages[..position])
+    prove not earlier.joins(a, b)
     return Survey.of(earlier, b).route_from(a)
   }
 
   none
 }
 
-fn find_cut_off(layout: Layout, openable: [Pair], walls: [Pair]) -> CutOff? {
-  var joined = UnionFind.new()
-  for (a, b) in openable { _ = joined.union(a, b) }
+// `walls` is the fixed walls, once they've been tidied.
+fn find_cut_off(layout: Layout, fixed: Fixed, walls: [Pair]) -> CutOff? {
+  proved require every a: Cell {
+    every b: Cell { lists(walls, a, b) == lists(fixed.walls, a, b) }
+  }
 
-  // A part is named by its lowest cell.
-  parts = joined.labels(layout.cell_count)
-  var sizes = List.filled(layout.cell_count, 0), largest = 0
-  for part in parts { sizes[part] += 1 }
+  claim if result is some(cut_off) { is_cut_off(layout, fixed, cut_off) }
+
+  parts = label_parts(layout, fixed)
+  (largest, size) = largest_part(parts)
+  if size == layout.cell_count { return none }
+
+  cells = List.filled_by(layout.cell_count, cell => cell).filter(cell => parts[cell] != largest)
+  spec main = parts.find_where(part => part == largest) else 0
+  prove parts[main] == largest
+  prove every cell: Cell {
+    cells.has(cell) == (0 <= cell < parts.size and parts[cell] != largest)
+  }
+
+  prove cells.size > 0 by {
+    if parts.find_where(part => part != largest) is some(cell) { prove cells.has(cell) }
+  }
+
+  prove every cell in 0..parts.size {
+    part_size(layout, fixed, cell) == parts.count(part => part == parts[cell])
+  } by {
+    count_part(layout, fixed, parts, cell, parts.size)
+  }
+
+  prove is_all_but(layout, fixed, cells, main)
+  prove is_in_largest_part(layout, fixed, main)
+  CutOff { cells, walls: walls.filter(((a, b)) => parts[a] != parts[b]) }
+}
+
+// Returns the part that has the most cells, and how many. Of equal parts, it's the lowest.
+fn largest_part(parts: [Size]) -> (Int, Int) {
+  claim result.1 == parts.count(part => part == result.0)
+  claim every other in parts { parts.count(part => part == other) <= result.1 }
+
+  var sizes = List.filled(parts.size, 0), largest = 0
+  for at, part in parts {
+    invariant every other, size in sizes { size == parts[..at].count(each => each == other) }
+    invariant every other in parts[..at] { other < sizes.size }
+
+    sizes[part] += 1
+  }
+
   for part, size in sizes {
+    invariant 0 <= largest < sizes.size or sizes.is_empty()
+    invariant every other in 0..part { sizes[other] <= sizes[largest] }
+
     if size > sizes[largest] { largest = part }
   }
 
-  if sizes[largest] == layout.cell_count { return none }
-  CutOff {
-    cells: List.filled_by(layout.cell_count, cell => cell).filter(cell => parts[cell] != largest),
-    walls: walls.filter(((a, b)) => parts[a] != parts[b]),
-  }
+  (largest, sizes[largest])
 }
 
-fn cells_of(pairs: [Pair]) -> List<Cell> { pairs.flat_map(((a, b)) => [a, b]) }
+// Returns the part that each cell is in. A part is named by its lowest cell.
+fn label_parts(layout: Layout, fixed: Fixed) -> List<Size> {
+  claim result.size == layout.cell_count
+  claim every a in 0..result.size {
+    every b in 0..result.size { (result[a] != result[b]) == are_parted(layout, fixed, a, b) }
+  }
+
+  var joined = UnionFind.new()
+  openable = fixed.openable(layout)
+  for at, (a, b) in openable {
+    invariant every (x, y) in openable[..at] {
+      joined.smallest_in_set(x) == joined.smallest_in_set(y)
+    }
+
+    invariant every group: Trail {
+      if is_sealed(layout, fixed, group.cells) {
+        every cell: Cell {
+          group.cells.has(cell) == group.cells.has(joined.smallest_in_set(cell))
+        }
+      }
+    }
+
+    _ = joined.union(a, b)
+  }
+
+  parts = joined.labels(layout.cell_count)
+  prove every a in 0..parts.size {
+    every b in 0..parts.size {
+      if parts[a] != parts[b] { are_parted(layout, fixed, a, b) }
+    }
+  } by {
+    group = Trail { cells: range_list(0, parts.size).filter(cell => parts[cell] == parts[a]) }
+    prove every cell in 0..parts.size { group.cells.has(cell) == (parts[cell] == parts[a]) }
+    prove is_sealed(layout, fixed, group.cells)
+  }
+
+  parts
+}
+
+fn cells_of(pairs: [Pair]) -> List<Cell> {
+  claim every cell: Cell { result.has(cell) == mentions(pairs, cell) }
+
+  pairs.flat_map(((a, b)) => [a, b])
+}
 
 fn distinct<T: Ordered + Equal + Copy + Owned>(take items: List<T>) -> List<T> {
   claim every item in old items { result.has(item) }
+  claim every item in result { (old items).has(item) }
+  claim every at in 0..result.size {
+    every earlier in 0..at { result[earlier] < result[at] }
+  }
 
   items.sort()
   items.dedup()

@@ -1,6 +1,6 @@
 // The open passages between some cells.
 
-import ./layout { Cell }
+import ./layout { Cell, Pair, lists }
 
 // `exits[cell]` has the cells that are one step from that cell.
 pub type Passages { pub readonly exits: List<List<Cell>> }
@@ -21,6 +21,17 @@ pub fn Passages.closed(cell_count: Size) -> Passages {
   }
 
   Passages { exits: List.filled(cell_count, List<Cell>()) }
+}
+
+pub fn Passages.of(cell_count: Size, pairs: [Pair]) -> Passages {
+  claim result.exits.size == cell_count
+  claim every a: Cell {
+    every b: Cell { result.joins(a, b) == lists(pairs, a, b) }
+  }
+
+  var passages = Passages.closed(cell_count)
+  for (a, b) in pairs { passages.open(a, b) }
+  passages
 }
 
 pub fn Passages.has_cell(self, cell: Cell) -> Bool { 0 <= cell < @exits.size }

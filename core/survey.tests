@@ -1,20 +1,12 @@
-import ./layout { Pair }
-
-fn opened(cell_count: Size, pairs: [Pair]) -> Passages {
-  var passages = Passages.closed(cell_count)
-  for (a, b) in pairs { passages.open(a, b) }
-  passages
-}
-
 test "a passage is open both ways, and only opens once" {
-  passages = opened(3, [(0, 1), (1, 0), (1, 2)])
+  passages = Passages.of(3, [(0, 1), (1, 0), (1, 2)])
   expect passages.exits == [[1], [0, 2], [1]]
   expect passages.is_open(0, 1) and passages.is_open(1, 0)
   expect not passages.is_open(0, 2) and not passages.is_open(0, each(-1, 0, 3))
 }
 
 test "a survey of a tree reaches every cell and uses every passage" {
-  passages = opened(5, [(0, 1), (1, 2), (1, 3), (3, 4)])
+  passages = Passages.of(5, [(0, 1), (1, 2), (1, 3), (3, 4)])
   survey = Survey.of(passages, 2)
   expect survey.distances == [2, 1, 0, 2, 3]
   expect survey.farthest() == 4
@@ -23,7 +15,7 @@ test "a survey of a tree reaches every cell and uses every passage" {
 }
 
 test "a survey takes the short way round a loop, and leaves a passage unused" {
-  passages = opened(5, [(0, 1), (1, 2), (2, 3), (3, 4), (4, 0)])
+  passages = Passages.of(5, [(0, 1), (1, 2), (2, 3), (3, 4), (4, 0)])
   survey = Survey.of(passages, 0)
   expect survey.route_from(3) == [3, 4, 0]
   expect survey.farthest() == 2
@@ -31,6 +23,6 @@ test "a survey takes the short way round a loop, and leaves a passage unused" {
 }
 
 test "a survey misses a cell that's cut off" {
-  survey = Survey.of(opened(3, [(0, 2)]), 0)
+  survey = Survey.of(Passages.of(3, [(0, 2)]), 0)
   expect survey.distances == [0, unreached, 1] and not survey.reaches_all()
 }
