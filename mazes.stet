@@ -6,6 +6,7 @@ import random { Rng }
 import ./core/carving { carve_passages }
 import ./core/counting { count_open, count_tree }
 import ./core/fixed as fixing
+import ./core/impossible { is_impossible, meets }
 import ./core/layout as layouts { is_ascending, lists }
 import ./core/loops { open_dead_ends }
 import ./core/passages { Passages }
@@ -38,8 +39,8 @@ pub type Maze {
   open: Passages,
 }
   claim @open.exits.size == @layout.cell_count
-  // Fixed walls are shut, and fixed passages are open.
-  claim every (a, b) in @fixed.walls { not @open.joins(a, b) }
+  // Fixed walls are borders that are shut, and fixed passages are open.
+  claim every (a, b) in @fixed.walls { lists(@layout.borders, a, b) and not @open.joins(a, b) }
   claim every (a, b) in @fixed.passages { @open.joins(a, b) }
   // A passage only joins cells that touch.
   claim every a: Cell {
@@ -66,7 +67,8 @@ pub fn carve(layout: Layout, style: Style, edit rng: Rng, fixed: Fixed = Fixed {
     result.layout == layout and result.fixed == fixed and result.loop_count == 0
   }
 
-  claim if fails refusal { explains(refusal, layout, fixed) }
+  claim if succeeds { meets(result.open, layout, fixed) } else { is_impossible(layout, fixed) }
+  claim if fails refusal { explains(refusal, layout, fixed) and identical(rng, old rng) }
 
   fixed.check(layout)
   open = carve_passages(layout, style, fixed, edit rng)

@@ -1,6 +1,7 @@
 // The walls and passages that an author fixes beforehand, and the reasons to refuse them.
 
 import graph { UnionFind }
+import ./impossible { is_impossible, reason_rules_out_mazes }
 import ./layout { Cell, Layout, Pair, is_ascending, lists, ordered }
 import ./passages { Passages }
 import ./reasons {
@@ -91,7 +92,9 @@ pub fn Fixed.check(self, layout: Layout) fails Refusal {
   }
 
   claim if fails refusal { explains(refusal, layout, self) }
+  claim if fails { is_impossible(layout, self) }
 
+  proof reason_rules_out_mazes(layout, self)
   walls = tidy(@walls)
   passages = tidy(@passages)
 
