@@ -55,6 +55,9 @@ test "a message names the cells, but not all of a great many" {
 
   many = Refusal.cut_off(CutOff { cells: List.filled_by(100, cell => cell), walls: [] })
   expect "{many}".ends_with(": 0, 1, 2, 3, 4, 5, 6, 7, 8, 9, 10, 11 and 88 more")
+
+  dozen = Refusal.unknown_cells(List.filled_by(12, cell => cell))
+  expect "{dozen}".ends_with(", 10, 11")
 }
 
 test "each kind of refusal has its own message" {

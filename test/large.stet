@@ -1,6 +1,6 @@
 // Carves large and awkward layouts in each style, and prints how long that took.
 
-import mazes { Circle, Fixed, Grid, Layout, Pair, Style, carve }
+import mazes { Cell, Circle, Fixed, Grid, Layout, Pair, Style, carve }
 import random
 
 fn try_layout(name: Str, layout: Layout, fixed: Fixed = Fixed {}) {
@@ -18,6 +18,18 @@ fn try_layout(name: Str, layout: Layout, fixed: Fixed = Fixed {}) {
     times = "carved in {(carved - started).ms()} ms, loops in {(finished - carved).ms()} ms"
     Console.print("{name}, {style}: {times}")
   }
+}
+
+fn try_refusal(name: Str, layout: Layout, fixed: Fixed, responsible: [Cell]) {
+  var rng = random.new(1)
+  started = Clock.monotonic()
+  _ = carve(layout, :merging, edit rng, fixed) catch refusal {
+    if refusal.cells() != responsible { panic("{name}: {refusal}") }
+    Console.print("{name}: refused in {(Clock.monotonic() - started).ms()} ms")
+    return
+  }
+
+  panic("{name}: it wasn't refused")
 }
 
 // Each cell touches all of the first `hubs` cells.
@@ -43,4 +55,13 @@ fn main() {
   passages = List.filled_by(99_999, column => (grid.cell(column, 1), grid.cell(column + 1, 1)))
   walls = List.filled_by(99_999, column => (grid.cell(column, 0), grid.cell(column + 1, 0)))
   try_layout("a long fixed corridor", grid.layout, Fixed { walls, passages })
+
+  top_row = List.filled_by(100_000, column => grid.cell(column, 0))
+  below_top_row = top_row.map(cell => (cell, cell + grid.columns))
+  try_refusal("a long wall", grid.layout, Fixed { walls: below_top_row }, top_row)
+
+  // The corridor, the top row and a passage at each end make one long loop.
+  ring = passages + walls + [below_top_row[0], below_top_row[99_999]]
+  two_rows = List.filled_by(200_000, cell => cell)
+  try_refusal("a long loop", grid.layout, Fixed { passages: ring }, two_rows)
 }

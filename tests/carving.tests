@@ -120,6 +120,24 @@ test "a maze that's all fixed comes back as it was" {
   expect carve(layout, each(Style.all), edit rng, fixed).passages() == first.passages()
 }
 
+test "any part of a larger maze can be fixed, and one change to the whole of it is refused" {
+  var rng = random.new(each(0..4))
+  style = each(Style.all)
+  layout = Grid.hexagonal(7, 7).layout
+  maze = carve(layout, :backtracking, edit rng)
+  (walls, passages) = (maze.walls(), maze.passages())
+  request = Request { cell_count: layout.cell_count, touching: layout.borders }
+
+  part = Fixed { walls: rng.sample(walls, 40), passages: rng.sample(passages, 30) }
+  expect carve_and_check(Request { ..request, fixed: part }, style, 1)
+
+  one_more_passage = Fixed { passages: passages + rng.sample(walls, 1) }
+  expect not carve_and_check(Request { ..request, fixed: one_more_passage }, style, 1)
+
+  one_more_wall = Fixed { walls: walls + rng.sample(passages, 1) }
+  expect not carve_and_check(Request { ..request, fixed: one_more_wall }, style, 1)
+}
+
 test "the random numbers choose the maze, and the order of the author's lists doesn't" {
   style = each(Style.all)
   layout = Grid.hexagonal(8, 8).layout

@@ -66,6 +66,17 @@ test "with no limits, a grid is left with no dead ends" {
   if style != :backtracking { expect added < before }
 }
 
+test "the limits are kept to on a large maze, and by default there are none" {
+  var rng = random.new(1)
+  var maze = carve(Grid.square(100, 100).layout, :merging, edit rng)
+  expect maze.remove_dead_ends(edit rng, max_loops: 300, leave: 100) == 300
+
+  _ = maze.remove_dead_ends(edit rng, leave: 2_000)
+  expect 1_999 <= maze.dead_ends().size <= 2_000
+
+  expect maze.remove_dead_ends(edit rng) > 1_000 and maze.dead_ends().is_empty()
+}
+
 test "a fixed wall keeps its dead ends" {
   var rng = random.new(1)
   var maze = carve(Grid.square(2, 2).layout, :merging, edit rng, Fixed { walls: [(1, 0)] })
