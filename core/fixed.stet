@@ -2,11 +2,11 @@
 
 import graph { UnionFind }
 import ./impossible { is_impossible, reason_rules_out_mazes }
-import ./layout { Cell, Layout, Pair, is_ascending, lists, ordered }
+import ./layout { Cell, Layout, Pair, is_ascending, lists, mentions, ordered }
 import ./passages { Passages }
 import ./reasons {
   are_parted, count_part, explains, is_all_but, is_cut_off, is_in_largest_part, is_loop, is_sealed,
-  mentions, part_size,
+  part_size,
 }
 import ./routes { Trail }
 import ./survey { Survey }

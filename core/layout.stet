@@ -42,6 +42,16 @@ pub fn Layout.new(cell_count: Int, touching: [Pair]) -> Layout fails LayoutError
     }
   }
 
+  // It fails only for a reason that's true.
+  claim if fails error {
+    match error {
+      :no_cells => cell_count < 1
+      :too_large => cell_count > max_size or touching.size > max_size
+      :unknown_cell(cell) => mentions(touching, cell) and not 0 <= cell < cell_count
+      :repeated_cell(_) => false
+    }
+  }
+
   if cell_count < 1 { fail :no_cells }
   if cell_count > max_size { fail :too_large }
 
@@ -96,6 +106,10 @@ pub spec fn lists(pairs: [Pair], a: Int, b: Int) -> Bool {
   any pair in pairs {
     (pair.0 == a and pair.1 == b) or (pair.0 == b and pair.1 == a)
   }
+}
+
+pub spec fn mentions(pairs: [Pair], cell: Int) -> Bool {
+  any pair in pairs { pair.0 == cell or pair.1 == cell }
 }
 
 // Whether the pairs are in ascending order, with no repeats.

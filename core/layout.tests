@@ -28,3 +28,25 @@ test "a cell that's listed twice is refused" {
   rooms: List<Text> = ["hall", "attic", "hall"]
   expect Layout.of(rooms, _ => []) fails :repeated_cell(2)
 }
+
+test "the later of two equal cells is the one that's named" {
+  expect Layout.of([7, 7, 8], _ => []) fails :repeated_cell(1)
+}
+
+test "listed cells touch if either is a neighbor of the other" (given: List<(FewCells, FewCells)>) {
+  cells = [4, 0, 5, 2]
+  pairs: List<Pair> = given.map(((a, b)) => (Int(a), Int(b)))
+  layout = Layout.of(cells, cell => pairs.filter(pair => pair.0 == cell).map(pair => pair.1))
+  expect layout.cell_count == cells.size
+  for a_number, a in cells {
+    for b_number, b in cells {
+      are_neighbors = pairs.has((a, b)) or pairs.has((b, a))
+      expect layout.touches(a_number, b_number) == (a != b and are_neighbors)
+    }
+  }
+}
+
+expect "{LayoutError.no_cells}" == "a layout needs at least one cell"
+expect "{LayoutError.too_large}".contains("at most 1073741824 cells")
+expect "{LayoutError.unknown_cell(5)}" == "the layout has no cell 5"
+expect "{LayoutError.repeated_cell(2)}" == "cell 2 is the same as an earlier cell"

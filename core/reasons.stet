@@ -1,7 +1,7 @@
 // What it means for a refusal to name the cells responsible. None of this is compiled.
 
 import ./fixed { CutOff, Fixed, Refusal }
-import ./layout { Cell, Layout, Pair, lists }
+import ./layout { Cell, Layout, Pair, lists, mentions }
 import ./routes { Trail }
 
 // Whether what a refusal says is true of the request. It names at least one case, and apart from a
@@ -28,10 +28,6 @@ pub spec fn explains(refusal: Refusal, layout: Layout, fixed: Fixed) -> Bool {
     :passage_loop(cells) => is_loop(fixed.passages, cells)
     :cut_off(cut_off) => is_cut_off(layout, fixed, cut_off)
   }
-}
-
-pub spec fn mentions(pairs: [Pair], cell: Int) -> Bool {
-  any pair in pairs { pair.0 == cell or pair.1 == cell }
 }
 
 // Whether these pairs lead round three or more different cells, and back to the first.
