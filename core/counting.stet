@@ -19,15 +19,6 @@ pub proof fn opening_adds_one(layout: Layout, before: Passages, after: Passages,
   }
 
   claim count_open(layout, after) == count_open(layout, before) + 1
-
-  if layout.borders.find_where(border => border == (a, b) or border == (b, a)) is some(at) {
-    count_differs_at(
-      layout.borders,
-      at,
-      ((x, y)) => after.joins(x, y),
-      ((x, y)) => before.joins(x, y),
-    )
-  }
 }
 
 // Whether one of the first `cells` cells takes its step toward the goal across this border.

@@ -5,8 +5,7 @@ import ./impossible { is_impossible, reason_rules_out_mazes }
 import ./layout { Cell, Layout, Pair, is_ascending, lists, mentions, ordered }
 import ./passages { Passages }
 import ./reasons {
-  are_parted, count_part, explains, is_all_but, is_cut_off, is_in_largest_part, is_loop, is_sealed,
-  part_size,
+  are_parted, explains, is_all_but, is_cut_off, is_in_largest_part, is_loop, is_sealed, part_size,
 }
 import ./routes { Trail }
 import ./survey { Survey }
@@ -185,20 +184,17 @@ fn find_cut_off(layout: Layout, fixed: Fixed, walls: [Pair]) -> CutOff? {
   if size == layout.cell_count { return none }
 
   cells = List.filled_by(layout.cell_count, cell => cell).filter(cell => parts[cell] != largest)
+
+  // `main` is a cell of the largest part, and the cells that are named are those parted from it.
   spec main = parts.find_where(part => part == largest) else 0
   prove parts[main] == largest
   prove every cell: Cell {
     cells.has(cell) == (0 <= cell < parts.size and parts[cell] != largest)
   }
 
-  prove cells.size > 0 by {
-    if parts.find_where(part => part != largest) is some(cell) { prove cells.has(cell) }
-  }
-
+  prove cells.size > 0
   prove every cell in 0..parts.size {
     part_size(layout, fixed, cell) == parts.count(part => part == parts[cell])
-  } by {
-    count_part(layout, fixed, parts, cell, parts.size)
   }
 
   prove is_all_but(layout, fixed, cells, main)
@@ -220,7 +216,6 @@ fn largest_part(parts: [Size]) -> (Int, Int) {
   }
 
   for part, size in sizes {
-    invariant 0 <= largest < sizes.size or sizes.is_empty()
     invariant every other in 0..part { sizes[other] <= sizes[largest] }
 
     if size > sizes[largest] { largest = part }
@@ -239,6 +234,7 @@ fn label_parts(layout: Layout, fixed: Fixed) -> List<Size> {
   var joined = UnionFind.new()
   openable = fixed.openable(layout)
   for at, (a, b) in openable {
+    // Cells have the same label if a border so far joins them, and never if they're parted.
     invariant every (x, y) in openable[..at] {
       joined.smallest_in_set(x) == joined.smallest_in_set(y)
     }
@@ -255,6 +251,8 @@ fn label_parts(layout: Layout, fixed: Fixed) -> List<Size> {
   }
 
   parts = joined.labels(layout.cell_count)
+
+  // The cells that have one label are a sealed group.
   prove every a in 0..parts.size {
     every b in 0..parts.size {
       if parts[a] != parts[b] { are_parted(layout, fixed, a, b) }

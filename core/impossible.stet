@@ -68,7 +68,6 @@ proof fn parts_no_cells(passages: Passages, layout: Layout, fixed: Fixed, a: Int
   require meets(passages, layout, fixed), 0 <= a < layout.cell_count, 0 <= b < layout.cell_count
   claim not are_parted(layout, fixed, a, b)
 
-  prove has_one_route(passages, a, b)
   prove every group: Trail {
     every route: Trail {
       if is_sealed(layout, fixed, group.cells) and is_route(passages, route.cells, a, b) {
@@ -87,7 +86,6 @@ proof fn has_no_reason(passages: Passages, layout: Layout, fixed: Fixed, refusal
   if explains(refusal, layout, fixed) {
     match refusal {
       :unknown_cells(cells) => {
-        prove cells.has(cells[0])
         prove mentions(fixed.walls, cells[0]) or mentions(fixed.passages, cells[0])
       }
       :not_touching(pairs) | :wall_and_passage(pairs) => {
@@ -95,7 +93,6 @@ proof fn has_no_reason(passages: Passages, layout: Layout, fixed: Fixed, refusal
       }
       :passage_loop(cells) => has_no_loop(passages, layout, fixed, cells)
       :cut_off(cut_off) => {
-        prove cut_off.cells.has(cut_off.cells[0])
         prove every main in 0..layout.cell_count {
           not is_all_but(layout, fixed, cut_off.cells, main)
         } by {

@@ -34,6 +34,7 @@ pub fn open_dead_ends(
   var remaining = dead_ends.size
   rng.shuffle(edit dead_ends)
   for cell in dead_ends {
+    // `opened` counts the passages that are new, and no passage has been shut.
     invariant count_open(layout, passages) == count_open(layout, old passages) + opened
     invariant every a: Cell {
       every b: Cell {
@@ -51,8 +52,6 @@ pub fn open_dead_ends(
     prove not passages.joins(cell, other) by {
       only_exit = (old passages).exits[cell][0]
       prove (old passages).joins(cell, only_exit) and other != only_exit
-      prove passages.joins(cell, only_exit)
-      prove passages.exits[cell][0] == only_exit
     }
 
     spec before = passages

@@ -64,6 +64,7 @@ pub spec fn part_size(layout: Layout, fixed: Fixed, cell: Int) -> Int {
   range_list(0, layout.cell_count).count(other => not are_parted(layout, fixed, cell, other))
 }
 
+// Whether these are all of the layout's cells but those in the same part as `main`.
 pub spec fn is_all_but(layout: Layout, fixed: Fixed, cells: [Int], main: Int) -> Bool {
   every cell: Cell {
     cells.has(cell) == (0 <= cell < layout.cell_count and are_parted(layout, fixed, main, cell))
@@ -80,18 +81,4 @@ pub spec fn are_parted(layout: Layout, fixed: Fixed, a: Int, b: Int) -> Bool {
 // Whether each border between these cells and the others is a fixed wall.
 pub spec fn is_sealed(layout: Layout, fixed: Fixed, cells: [Int]) -> Bool {
   every (a, b) in layout.borders { cells.has(a) == cells.has(b) or lists(fixed.walls, a, b) }
-}
-
-// Among the first `cells` cells, as many are in a cell's part as have its label.
-pub proof fn count_part(layout: Layout, fixed: Fixed, parts: [Size], cell: Int, cells: Int) {
-  require 0 <= cell < parts.size, 0 <= cells <= parts.size
-  require every other, part in parts {
-    (part != parts[cell]) == are_parted(layout, fixed, cell, other)
-  }
-
-  claim range_list(0, cells).count(other => not are_parted(layout, fixed, cell, other))
-    == parts[..cells].count(part => part == parts[cell])
-  decreases cells
-
-  if cells > 0 { count_part(layout, fixed, parts, cell, cells - 1) }
 }

@@ -211,12 +211,11 @@ proof fn is_within_depths(survey: Survey, passages: Passages, from: Int, to: Int
   require survey.distances[from] + survey.distances[to] <= steps
   claim is_within(passages, from, to, steps)
 
-  route = Trail { cells: tree_route(survey, from, to) }
   tree_route_is_route(survey, passages, from, to)
   tree_route_size(survey, from, to)
-  prove is_route(passages, route.cells, from, to) and route.cells.size <= steps + 1
 }
 
+// If no cell is deeper than `depth`, no two cells are more than twice that far apart.
 pub proof fn depth_limits_distances(survey: Survey, passages: Passages, depth: Int) {
   require survey.describes(passages), every distance in survey.distances { 0 <= distance <= depth }
   claim every from in 0..passages.exits.size { is_within(passages, from, survey.goal, depth) } by {
@@ -226,6 +225,7 @@ pub proof fn depth_limits_distances(survey: Survey, passages: Passages, depth: I
   claim every from in 0..passages.exits.size {
     every to in 0..passages.exits.size { is_within(passages, from, to, 2 * depth) }
   } by {
+    // At worst, the way goes up to the goal and down again.
     is_within_depths(survey, passages, from, to, 2 * depth)
   }
 }
