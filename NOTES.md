@@ -34,6 +34,7 @@
 - A refusal uses none of the random numbers.
 - Cells that fixed passages join are carved as one, so backtracking may leave them by any border.
 - A dead end is any cell with one passage, even the entrance or the exit.
+- Dead ends are removed in a random order, so even a few loops are spread over the whole maze.
 - A loop joins two dead ends where it can, so one fewer than `leave` may remain. A dead end stays if
   it has no wall that may be opened.
 - Once there are loops, no cell is farther from the exit than the entrance is. Another two cells may

@@ -76,7 +76,7 @@ responsible. The cases are `unknown_cells`, `not_touching`, `wall_and_passage`, 
 | `is_open(a, b)`, `neighbors(cell)`, `dead_ends()` | Where you can go. |
 | `solution` | The suggested `entrance` and `exit`, the `route`, the `wrong_turns` at each of its cells, and their total, `difficulty()`. |
 | `solve_between(entrance, exit)` | The same for ends that you choose, such as doors in the outer wall. |
-| `remove_dead_ends(edit rng, max_loops, leave)` | Adds loops until it has added `max_loops`, or at most `leave` dead ends remain. With neither, it removes all that it can. It then suggests the entrance and exit afresh. |
+| `remove_dead_ends(edit rng, max_loops, leave)` | Adds loops until it has added `max_loops`, or at most `leave` dead ends remain. With neither, it removes all that it can. If it adds any, it then suggests the entrance and exit afresh. |
 
 A million cells take about half a second and 300 MB. Loop-erased walking is slow on long, thin
 layouts, where its time grows with the square of their length: about 25 seconds for a strip of 2 by
@@ -88,22 +88,39 @@ For every layout, style and run of random numbers, in any maze that the package 
   layout, before and after loops are added.
 - A solution leads from its entrance to its exit through open passages, and no way is shorter.
 - Before loops are added, no two cells are farther apart than the suggested entrance and exit.
-- With or without loops, every cell leads to the suggested exit, and none is farther from it than the
-  entrance. No two cells are more than twice as far apart as those two.
-- Adding loops shuts no passage. The number that `remove_dead_ends` returns is the number of passages
-  that it opened, and is at most `max_loops`.
+- With or without loops, every cell leads to the suggested exit, and none is farther from it than
+  the entrance. No two cells are more than twice as far apart as those two.
+- Adding loops shuts no passage. The number that `remove_dead_ends` returns is the number of
+  passages that it opened, and is at most `max_loops`.
 - `passages()` lists each passage once, and there are `cell_count - 1 + loop_count` of them.
 
-`Layout.new` is also proved to make just the given pairs of different cells touch, and
-`Layout.touches` to say just which do.
+Whenever `carve` or `fixed.check` refuses a request:
+- No loopless maze could meet it. A wall is a border that's shut, so no maze has one between cells
+  that don't touch.
+- The reason is true, and `refusal.cells()` gives just the cells in it. It has all of the unknown
+  cells, all of the pairs that don't touch, all of the borders that are fixed both ways, or one loop
+  of fixed passages. Or it has all of the cells that are cut off from a largest part, and all of the
+  fixed walls between parts.
+- None of the random numbers were used.
+
+`Layout.new` is proved to make just the given pairs of different cells touch, and to refuse only an
+unknown cell, no cells, or too many cells or pairs. `Layout.touches` is proved to say which touch.
+
+The proofs are about calls that return or refuse, so they don't rule out a panic or a call that
+never ends. They rely on the claims of Stet's own libraries.
 
 **Checked on every call:** before loops are added, exactly one route joins any two cells. The carving
 styles aren't proved. `carve` checks what they made, and would panic rather than return a bad maze.
 It's proved that a maze which passes that check has the rule.
 
 **Only tested:**
-- That a request is refused only if no maze could meet it, that the cells named are responsible, and
-  that carving ends and passes its check. Every request on four cells is compared with a search of
-  all possible mazes, and refusals and mazes of up to ten cells are checked against a slow model.
-- The counts of wrong turns, which dead ends are removed, and that `leave` is kept to.
-- The built-in layouts, `Layout.of`, and the character of each style.
+- That every request ends in a maze or a refusal, and that `fixed.check` passes only those that can
+  be met. Every request on four cells is compared with a search of all possible mazes, and thousands
+  of larger ones with a slow model.
+- Which reason is given when several apply, which of two equal parts counts as the largest, and the
+  order of a refusal's lists.
+- Each style's odds. On four small requests, three of them with fixed walls or passages, `carve`
+  makes each maze as often as its style should, and the other styles' odds don't fit.
+- That loops are added at all, that they're at dead ends which are chosen evenly, and that they stop
+  at `leave`.
+- The counts of wrong turns, `dead_ends()`, the built-in layouts and `Layout.of`.
