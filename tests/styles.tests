@@ -69,10 +69,11 @@ fn odds_of(style: Style, request: Request) -> Odds {
   odds
 }
 
+// On `two_hubs`, it takes this many tries to be sure of telling loop-erased walking from merging.
 fn tally_of(style: Style, request: Request) -> Tally {
   layout = request.layout()
   var rng = random.new(1), tally = Tally()
-  for _ in 0..20_000 {
+  for _ in 0..80_000 {
     tally.increment(carve(layout, style, edit rng, request.fixed).passages())
   }
 
