@@ -4,6 +4,8 @@
 
 import graph { Network, UnionFind }
 import random { Rng }
+import ./regions { Step, network_of }
+import ./walking { walk }
 
 pub type Style =
   // Goes on until it's stuck, and then backs up. It makes long winding routes, and few dead ends.
@@ -23,17 +25,10 @@ pub fn choose_borders(
 ) -> List<Int> {
   match style {
     :backtracking => backtrack(network_of(region_count, borders), edit rng)
-    :loop_erased_walk => walk(network_of(region_count, borders), edit rng)
+    :loop_erased_walk => walk(region_count, borders, edit rng)
     :merging => merge(borders, edit rng)
   }
 }
-
-fn network_of(region_count: Size, borders: [(Int, Int)]) -> Network {
-  Network.undirected(region_count, borders) else panic("a layout always fits in a network")
-}
-
-// A way out of a region.
-type Step { border: u32, to: u32 }
 
 fn backtrack(network: Network, edit rng: Rng) -> List<Int> {
   var is_visited = List.filled(network.graph.node_count, false), opened = List<Int>()
@@ -63,31 +58,6 @@ fn pop_unvisited(edit untried: List<Step>, is_visited: [Bool]) -> Step? {
   }
 
   none
-}
-
-fn walk(network: Network, edit rng: Rng) -> List<Int> {
-  region_count = network.graph.node_count
-  var is_carved = List.filled(region_count, false), opened = List<Int>()
-  is_carved[rng.below(region_count)] = true
-
-  // A walk only remembers the last way that it left each region, which erases its loops.
-  var last_way_out = List.filled(region_count, 0)
-  for start in 0..region_count {
-    var region = start
-    while not is_carved[region] {
-      last_way_out[region] = rng.below(network.successors(region).size)
-      region = network.successors(region)[last_way_out[region]]
-    }
-
-    region = start
-    while not is_carved[region] {
-      is_carved[region] = true
-      opened.push(network.out_edges(region)[last_way_out[region]])
-      region = network.successors(region)[last_way_out[region]]
-    }
-  }
-
-  opened
 }
 
 fn merge(borders: [(Int, Int)], edit rng: Rng) -> List<Int> {

@@ -120,3 +120,14 @@ fn dead_end_percent(style: Style) -> Int {
 expect 9 <= dead_end_percent(:backtracking) <= 11
 expect 28 <= dead_end_percent(:loop_erased_walk) <= 30
 expect 29 <= dead_end_percent(:merging) <= 31
+
+// Every maze is equally likely in a request that's too simple to tell the styles apart, too.
+fn check_walk(cell_count: Int, touching: [Pair], fixed: Fixed = Fixed {}) {
+  request = Request { cell_count, touching: touching.sorted(), fixed }
+  expect fits(tally_of(:loop_erased_walk, request), even_odds(request.mazes()))
+}
+
+test "loop-erased walking keeps its odds on both sides of a bridge" {
+  triangle: List<Pair> = [(6, 7), (6, 8), (7, 8)]
+  check_walk(9, two_hubs + [(4, 5), (5, 6)] + triangle)
+}
