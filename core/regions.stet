@@ -14,6 +14,8 @@ pub data Step { border: u32, to: u32 }
 // regions into zones. This returns each region's zone, which is named by one of the regions in it.
 // The borders have to connect all of the regions.
 pub fn label_zones(network: Network) -> List<Int> {
+  require network.graph.node_count >= 1
+
   order = network.graph.postorder([0])
   var ranks = List.filled(order.size, 0)
   for rank, region in order { ranks[region] = rank }

@@ -50,6 +50,16 @@ fn main() {
   try_layout("two cells that touch all others", around_hubs(300_000, 2))
   try_layout("2,000 cells that all touch", around_hubs(2_000, 2_000))
 
+  // All that an earlier maze's walls leave is one free patch and a great many corridors.
+  square = Grid.square(1_000, 1_000)
+  var rng = random.new(2)
+  kept = carve(square.layout, :backtracking, edit rng).walls().filter(((a, _)) => {
+    (column, row) = square.place(a)
+    not (500 <= column < 520 and 500 <= row < 520)
+  })
+
+  try_layout("a patch of an earlier maze", square.layout, Fixed { walls: kept })
+
   // A corridor that's fixed from end to end, which every other cell has a border with.
   grid = Grid.square(100_000, 3)
   passages = List.filled_by(99_999, column => (grid.cell(column, 1), grid.cell(column + 1, 1)))

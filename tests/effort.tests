@@ -4,7 +4,7 @@
 import mazes { Cell, Circle, Fixed, Grid, Layout, Pair, Style, carve }
 import random { Rng }
 
-// A plain grid takes up to about 5 for each of its borders.
+// Loop-erased walking on a plain grid takes about 2 to 10 for each border.
 const most_numbers_per_border = 20
 
 fn is_quick(layout: Layout, style: Style, fixed: Fixed, seed: Int) -> Bool {
@@ -68,7 +68,7 @@ fn Plan.any_cell(self, edit rng: Rng) -> Cell { rng.below(@cell_count) }
 
 fn Plan.layout(self) -> Layout { Layout.new(@cell_count, @touching) }
 
-test "it's quick to carve long corridors, however they branch and meet" {
+test "it's quick to carve a few long corridors that branch and meet" {
   seed = each(0..20)
   var rng = random.new(seed), plan = Plan {}
   for _ in 0..=seed / 2 {
@@ -89,4 +89,12 @@ test "it's quick to carve rooms that each have one way in, however far apart the
   }
 
   for style in Style.all { expect is_quick(plan.layout(), style, Fixed {}, seed) }
+}
+
+test "it's quick to carve a room that a long corridor leaves and comes back to" {
+  var plan = Plan {}
+  (way_in, way_out) = (plan.add_corridor(0, 2_000), plan.add_corridor(0, 2_000))
+  plan.add_room(way_in, Grid.square(30, 30).layout)
+  plan.touching.push((way_out, plan.cell_count - 1))
+  expect is_quick(plan.layout(), each(Style.all), Fixed {}, each(0..5))
 }

@@ -3,7 +3,7 @@
 
 import mazes { Fixed, Grid, Pair, Style, carve }
 import random
-import ./model { Request, reachable }
+import ./model { Request, Sketch, reachable }
 import ./odds { Odds, Tally, even_odds, fits }
 
 // Merging opens any border between cells that aren't joined yet.
@@ -130,4 +130,31 @@ fn check_walk(cell_count: Int, touching: [Pair], fixed: Fixed = Fixed {}) {
 test "loop-erased walking keeps its odds on both sides of a bridge" {
   triangle: List<Pair> = [(6, 7), (6, 8), (7, 8)]
   check_walk(9, two_hubs + [(4, 5), (5, 6)] + triangle)
+}
+
+// Returns the borders along a row of cells.
+fn corridor(cells: [Int]) -> List<Pair> {
+  List.filled_by(
+    cells.size - 1,
+    at => (min(cells[at], cells[at + 1]), max(cells[at], cells[at + 1])),
+  )
+}
+
+test "loop-erased walking keeps its odds along corridors of different lengths" {
+  check_walk(9, corridor([0, 1]) + corridor([0, 2, 3, 1]) + corridor([1, 4, 5, 6, 7, 8, 0]))
+}
+
+test "loop-erased walking keeps its odds where a corridor comes back to where it began" {
+  check_walk(6, corridor([0, 1, 2, 3, 4, 5, 0]))
+  check_walk(7, corridor([3, 0, 1, 3, 2, 4, 5, 6, 3]))
+
+  // Cells 0 and 1 are carved as one, which has two borders with cell 2.
+  check_walk(6, corridor([0, 1, 2, 0, 3, 4, 5, 1]), Fixed { passages: [(0, 1)] })
+}
+
+test "loop-erased walking keeps its odds on any small request" {
+  request = Sketch { seed: u32(each(0..30)), cell_count: 7 }.request()
+  if request.can_be_met() {
+    check_walk(request.cell_count, request.touching, request.fixed)
+  }
 }
