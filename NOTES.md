@@ -5,12 +5,23 @@
   as possible, and cells that an author supplies have no edge. So either may be in the middle. An
   author who wants doors in the outer wall picks two cells, and asks for the solution between them.
 - **What if the fixed passages form a loop?** They can't all stay open while exactly one route joins
-  any two cells, so the request is refused, even if the author meant to add loops later.
+  any two cells, so the request is refused, even if the author meant to add loops later. That also
+  means that a maze with loops can't be rebuilt by fixing its passages.
 - **Can a maze keep a wall between cells that don't touch?** No passage could ever go there, so you
   might say that every maze does. Here a wall is a border that's shut, and those cells have no
   border, so no maze has that wall and the request is refused. Rule 4 depends on this reading.
 - **What is a wrong turn once there are loops?** Here it's a passage that brings you no nearer to the
   exit. One that begins another route, just as short as the solution, isn't wrong.
+- **May loop-erased walking be slow on long, narrow layouts?** A strip of 2 by 50,000 cells takes 20
+  seconds, and one of 20 by 50,000 takes 30, where the other styles take under one. It's kept, so
+  that every maze is equally likely. The alternative is to give up those odds on such layouts.
+- **Should a seed give the same maze in later versions?** The spec doesn't say, and nothing here
+  keeps it so. An author who wants to keep a maze saves its passages.
+- **Once there are loops, should the entrance and exit still be as far apart as possible?** The spec
+  only asks for that without loops, and it could take a search from every cell. In small mazes with
+  loops, about one in eight has a pair that's farther apart.
+- **Should `Layout.of` refuse a neighbor that isn't listed?** It takes one to be beyond the edge, so
+  that a shape can be cut from a grid. So a misspelled name loses its border without warning.
 
 ## Rules that must always hold
 1. Before loops are added, exactly one route joins any two cells.

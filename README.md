@@ -78,9 +78,10 @@ responsible. The cases are `unknown_cells`, `not_touching`, `wall_and_passage`, 
 | `solve_between(entrance, exit)` | The same for ends that you choose, such as doors in the outer wall. |
 | `remove_dead_ends(edit rng, max_loops, leave)` | Adds loops until it has added `max_loops`, or at most `leave` dead ends remain. With neither, it removes all that it can. If it adds any, it then suggests the entrance and exit afresh. |
 
-A million cells take about half a second and 300 MB. Loop-erased walking is slow on long, thin
-layouts, where its time grows with the square of their length: about 25 seconds for a strip of 2 by
-50,000 cells.
+A million cells take about half a second to a second, and up to 400 MB. Loop-erased walking is slow
+where a long, narrow way has forks all along it: a strip of 2 by 50,000 cells takes about 20
+seconds, and twice the length takes four times as long. It's also slow between large rooms that
+several long corridors join. Use another style for those.
 
 ## What's proved
 For every layout, style and run of random numbers, in any maze that the package returns:
@@ -97,10 +98,14 @@ For every layout, style and run of random numbers, in any maze that the package 
 Whenever `carve` or `fixed.check` refuses a request:
 - No loopless maze could meet it. A wall is a border that's shut, so no maze has one between cells
   that don't touch.
-- The reason is true, and `refusal.cells()` gives just the cells in it. It has all of the unknown
-  cells, all of the pairs that don't touch, all of the borders that are fixed both ways, or one loop
-  of fixed passages. Or it has all of the cells that are cut off from a largest part, and all of the
-  fixed walls between parts.
+- The reason is true, and names one of these:
+  - all of the unknown cells
+  - all of the pairs that don't touch
+  - all of the borders that are fixed both ways
+  - one loop of fixed passages
+  - all of the cells that are cut off from a largest part, and all of the fixed walls between parts.
+- `refusal.cells()` gives just the cells that the reason names. Where cells are cut off, it has
+  none from the largest part.
 - None of the random numbers were used.
 
 `Layout.new` is proved to make just the given pairs of different cells touch, and to refuse only an
@@ -120,7 +125,9 @@ It's proved that a maze which passes that check has the rule.
 - Which reason is given when several apply, which of two equal parts counts as the largest, and the
   order of a refusal's lists.
 - Each style's odds. On four small requests, three of them with fixed walls or passages, `carve`
-  makes each maze as often as its style should, and the other styles' odds don't fit.
+  makes each maze as often as its style should, and the other styles' odds don't fit. Loop-erased
+  walking is tried on more, with corridors and with rooms that have one way in.
+- That carving is quick along corridors, and around the walls of an earlier maze.
 - That loops are added at all, that they're at dead ends which are chosen evenly, and that they stop
   at `leave`.
-- The counts of wrong turns, `dead_ends()`, the built-in layouts and `Layout.of`.
+- `steps()`, the counts of wrong turns, `dead_ends()`, the built-in layouts and `Layout.of`.
