@@ -54,6 +54,28 @@ pub fn Grid.place(self, cell: Cell) -> (Int, Int) {
   (cell % @columns, cell / @columns)
 }
 
+// Each of these returns the cells along one side, in ascending order.
+pub fn Grid.top(self) -> List<Cell> { @cells_in_row(0) }
+pub fn Grid.bottom(self) -> List<Cell> { @cells_in_row(@rows - 1) }
+pub fn Grid.left(self) -> List<Cell> { @cells_in_column(0) }
+pub fn Grid.right(self) -> List<Cell> { @cells_in_column(@columns - 1) }
+
+// Returns the cells on the outer wall, once each and in ascending order.
+pub fn Grid.rim(self) -> List<Cell> {
+  var cells = @top() + @bottom() + @left() + @right()
+  cells.sort()
+  cells.dedup()
+  cells
+}
+
+fn Grid.cells_in_row(self, row: Int) -> List<Cell> {
+  List.filled_by(@columns, column => @cell(column, row))
+}
+
+fn Grid.cells_in_column(self, column: Int) -> List<Cell> {
+  List.filled_by(@rows, row => @cell(column, row))
+}
+
 // Rings of cells around a center. Ring 0 is the center, which is cell 0. Every other ring is cut
 // into equal slots, numbered in the same direction from the same angle.
 pub type Circle {
@@ -109,4 +131,10 @@ pub fn Circle.place(self, cell: Cell) -> (Int, Int) {
 
   ring = @starts.partition_point(start => start <= cell) - 1
   (ring, cell - @starts[ring])
+}
+
+// Returns the cells of the outermost ring, in ascending order.
+pub fn Circle.rim(self) -> List<Cell> {
+  ring = @rings - 1
+  List.filled_by(@ring_size(ring), slot => @cell(ring, slot))
 }

@@ -61,6 +61,24 @@ test "a circle's slots double when its radius does" {
   expect circle.layout.cell_count == 175
 }
 
+test "a grid's sides are its first and last rows and columns" {
+  grid = each(Grid.square(4, 3), Grid.hexagonal(4, 3))
+  expect grid.top() == [0, 1, 2, 3] and grid.bottom() == [8, 9, 10, 11]
+  expect grid.left() == [0, 4, 8] and grid.right() == [3, 7, 11]
+  expect grid.rim() == [0, 1, 2, 3, 4, 7, 8, 9, 10, 11]
+}
+
+test "a grid's rim is the cells that lack a neighbor, once each" {
+  (columns, rows) = (each(1..=5), each(1..=5))
+  (grid, sides) = each((Grid.square(columns, rows), 4), (Grid.hexagonal(columns, rows), 6))
+  cells = List.filled_by(columns * rows, cell => cell)
+  expect grid.rim() == cells.filter(a => cells.count(b => grid.layout.touches(a, b)) < sides)
+}
+
+expect Grid.square(1, 3).rim() == [0, 1, 2]
+expect Circle.new(3).rim() == [7, 8, 9, 10, 11, 12, 13, 14, 15, 16, 17, 18]
+expect Circle.new(1).rim() == [0]
+
 expect Grid.square(0, 5) fails :no_cells
 expect Grid.hexagonal(-2, -2) fails :no_cells
 expect Circle.new(0) fails :no_cells
