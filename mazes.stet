@@ -5,6 +5,7 @@ pub module
 import random { Rng }
 import ./core/carving { carve_passages }
 import ./core/counting { count_open, count_tree }
+import ./core/doors as door_lists
 import ./core/fixed as fixing
 import ./core/impossible { is_impossible, meets }
 import ./core/layout as layouts { is_ascending, lists }
@@ -26,6 +27,7 @@ pub type Grid = shapes.Grid
 pub type Circle = shapes.Circle
 pub type Style = styles.Style
 pub type Fixed = fixing.Fixed
+pub type Doors = door_lists.Doors
 pub type Refusal = fixing.Refusal
 pub type CutOff = fixing.CutOff
 pub type Solution = solving.Solution
@@ -67,8 +69,15 @@ pub fn carve(layout: Layout, style: Style, edit rng: Rng, fixed: Fixed = Fixed {
     result.layout == layout and result.fixed == fixed and result.loop_count == 0
   }
 
-  claim if succeeds { meets(result.open, layout, fixed) } else { is_impossible(layout, fixed) }
-  claim if fails refusal { explains(refusal, layout, fixed) and identical(rng, old rng) }
+  claim if succeeds {
+    meets(result.open, layout, fixed)
+  } else {
+    is_impossible(layout, fixed, Doors {})
+  }
+
+  claim if fails refusal {
+    explains(refusal, layout, fixed, Doors {}) and identical(rng, old rng)
+  }
 
   fixed.check(layout)
   open = carve_passages(layout, style, fixed, edit rng)

@@ -1,6 +1,7 @@
 // The walls and passages that an author fixes beforehand, and the reasons to refuse them.
 
 import graph { UnionFind }
+import ./doors { Doors }
 import ./impossible { is_impossible, reason_rules_out_mazes }
 import ./layout { Cell, Layout, Pair, is_ascending, lists, mentions, ordered }
 import ./passages { Passages }
@@ -15,7 +16,7 @@ pub data Fixed { walls: List<Pair> = [], passages: List<Pair> = [] }
 // Why no maze can meet a request. If there are several reasons, this is the first that's listed
 // here. Apart from a loop, each list is in ascending order and has no repeats.
 pub type Refusal =
-  // A wall or a passage names these cells, which the layout doesn't have.
+  // A wall, a passage or a list of doors names these cells, which the layout doesn't have.
   | unknown_cells(List<Cell>)
   // A wall or a passage is fixed between these cells, which don't touch.
   | not_touching(List<Pair>)
@@ -24,6 +25,10 @@ pub type Refusal =
   // Fixed passages lead from each of these cells to the next, and from the last back to the first.
   | passage_loop(List<Cell>)
   | cut_off(CutOff)
+  // The list of entrances is empty.
+  | no_entrance
+  // The list of exits is empty.
+  | no_exit
 
 // The layout falls into parts that no passage can join. `cells` is all but the largest part, and
 // `walls` has the fixed walls between parts, which is none if the parts don't touch at all.
@@ -36,6 +41,7 @@ pub fn Refusal.cells(self) -> List<Cell> {
       :unknown_cells(cells) | :passage_loop(cells) => cells.has(cell)
       :not_touching(pairs) | :wall_and_passage(pairs) => mentions(pairs, cell)
       :cut_off(cut_off) => cut_off.cells.has(cell)
+      :no_entrance | :no_exit => false
     }
   }
 
@@ -43,6 +49,7 @@ pub fn Refusal.cells(self) -> List<Cell> {
     :unknown_cells(cells) | :passage_loop(cells) => distinct(cells)
     :not_touching(pairs) | :wall_and_passage(pairs) => distinct(cells_of(pairs))
     :cut_off(cut_off) => cut_off.cells
+    :no_entrance | :no_exit => []
   }
 }
 
@@ -54,6 +61,8 @@ pub Refusal is Shown {
       :wall_and_passage(pairs) => "these are fixed as both wall and passage: {listed(pairs)}"
       :passage_loop(cells) => "fixed passages form a loop through these cells: {listed(cells)}"
       :cut_off(cut_off) => "these cells are cut off from the rest: {listed(cut_off.cells)}"
+      :no_entrance => "no cell is allowed as the entrance"
+      :no_exit => "no cell is allowed as the exit"
     }
   }
 }
@@ -80,8 +89,9 @@ pub fn Fixed.openable(self, layout: Layout) -> List<Pair> {
   layout.borders.filter(border => not walls.has(border))
 }
 
-// Fails unless some maze on this layout keeps all of the walls and passages.
-pub fn Fixed.check(self, layout: Layout) fails Refusal {
+// Fails unless some maze on this layout keeps all of the walls and passages, and can have the
+// doors.
+pub fn Fixed.check(self, layout: Layout, doors: Doors = Doors {}) fails Refusal {
   claim if succeeds {
     every (a, b) in @passages { @allows(layout, a, b) }
   }
@@ -90,14 +100,15 @@ pub fn Fixed.check(self, layout: Layout) fails Refusal {
     every (a, b) in @walls { lists(layout.borders, a, b) }
   }
 
-  claim if fails refusal { explains(refusal, layout, self) }
-  claim if fails { is_impossible(layout, self) }
+  claim if succeeds { doors.fit(layout) }
+  claim if fails refusal { explains(refusal, layout, self, doors) }
+  claim if fails { is_impossible(layout, self, doors) }
 
-  proof reason_rules_out_mazes(layout, self)
+  proof reason_rules_out_mazes(layout, self, doors)
   walls = tidy(@walls)
   passages = tidy(@passages)
 
-  unknown = find_unknown(layout, walls, passages)
+  unknown = find_unknown(layout, walls, passages, doors)
   if not unknown.is_empty() { fail :unknown_cells(unknown) }
 
   apart = find_apart(layout, walls, passages)
@@ -108,6 +119,8 @@ pub fn Fixed.check(self, layout: Layout) fails Refusal {
 
   if find_loop(layout, passages) is some(cells) { fail :passage_loop(cells) }
   if find_cut_off(layout, self, walls) is some(cut_off) { fail :cut_off(cut_off) }
+  if doors.entrances is some([]) { fail :no_entrance }
+  if doors.exits is some([]) { fail :no_exit }
 }
 
 // Returns each pair once, with its lower cell first, in ascending order.
@@ -122,13 +135,15 @@ fn tidy(pairs: [Pair]) -> List<Pair> {
   distinct(pairs.map(((a, b)) => ordered(a, b)))
 }
 
-fn find_unknown(layout: Layout, walls: [Pair], passages: [Pair]) -> List<Cell> {
+fn find_unknown(layout: Layout, walls: [Pair], passages: [Pair], doors: Doors) -> List<Cell> {
   claim every cell: Cell {
     result.has(cell)
-      == ((mentions(walls, cell) or mentions(passages, cell)) and not layout.has(cell))
+      == ((mentions(walls, cell) or mentions(passages, cell) or doors.mentions(cell))
+        and not layout.has(cell))
   }
 
-  distinct((cells_of(walls) + cells_of(passages)).filter(cell => not layout.has(cell)))
+  named = cells_of(walls) + cells_of(passages) + doors.listed()
+  distinct(named.filter(cell => not layout.has(cell)))
 }
 
 fn find_apart(layout: Layout, walls: [Pair], passages: [Pair]) -> List<Pair> {

@@ -3,9 +3,9 @@ import ./shapes { Grid }
 // 0 1 2
 // 3 4 5
 // 6 7 8
-fn refusal(fixed: Fixed) -> Refusal? {
+fn refusal(fixed: Fixed, doors: Doors = Doors {}) -> Refusal? {
   layout = Grid.square(3, 3).layout catch _ { panic("3 by 3 is a layout") }
-  fixed.check(layout) catch reason { return reason }
+  fixed.check(layout, doors) catch reason { return reason }
   none
 }
 
@@ -50,6 +50,22 @@ test "a layout that's in two parts is refused" {
   })
 }
 
+test "unknown doors are named together with the other unknown cells" {
+  doors = Doors { entrances: [0, 9], exits: [-1] }
+  expect refusal(Fixed { walls: [(8, 12)] }, doors) == :unknown_cells([-1, 9, 12])
+  expect refusal(Fixed {}, Doors { entrances: [], exits: [9, 0, 9] }) == :unknown_cells([9])
+}
+
+test "an empty list of doors is refused, but only if nothing else is" {
+  doors = Doors { entrances: [0], exits: [] }
+  expect refusal(Fixed {}, doors) == :no_exit and refusal(Fixed {}, doors)?.cells() == []
+  expect refusal(Fixed {}, Doors { entrances: [], exits: [] }) == :no_entrance
+  expect refusal(Fixed { walls: [(0, 1), (0, 3)] }, doors)
+    == :cut_off(CutOff { cells: [0], walls: [(0, 1), (0, 3)] })
+}
+
+expect refusal(Fixed {}, Doors { entrances: [8, 0, 8], exits: [0] }) is none
+
 test "a message names the cells, but not all of a great many" {
   expect "{Refusal.not_touching([(0, 4), (2, 3)])}" == "these cells don't touch: (0, 4), (2, 3)"
 
@@ -68,4 +84,6 @@ test "each kind of refusal has its own message" {
     == "fixed passages form a loop through these cells: 2, 0, 1"
   expect "{Refusal.cut_off(CutOff { cells: [3], walls: [(2, 3)] })}"
     == "these cells are cut off from the rest: 3"
+  expect "{Refusal.no_entrance}" == "no cell is allowed as the entrance"
+  expect "{Refusal.no_exit}" == "no cell is allowed as the exit"
 }

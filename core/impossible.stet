@@ -1,5 +1,6 @@
 // Proofs that no maze can meet a request that's refused. None of this is compiled.
 
+import ./doors { Doors }
 import ./fixed { Fixed, Refusal }
 import ./layout { Cell, Layout, lists, mentions }
 import ./passages { Passages }
@@ -20,9 +21,10 @@ pub spec fn meets(passages: Passages, layout: Layout, fixed: Fixed) -> Bool {
     }
 }
 
-// Whether no set of passages at all meets the request, however it was made.
-pub spec fn is_impossible(layout: Layout, fixed: Fixed) -> Bool {
-  every passages: Passages { not meets(passages, layout, fixed) }
+// Whether the doors can't be had, or no set of passages at all meets the request, however it was
+// made.
+pub spec fn is_impossible(layout: Layout, fixed: Fixed, doors: Doors) -> Bool {
+  not doors.fit(layout) or every passages: Passages { not meets(passages, layout, fixed) }
 }
 
 // The way round a loop is one route between its ends, and the passage that closes it is another.
@@ -79,14 +81,22 @@ proof fn parts_no_cells(passages: Passages, layout: Layout, fixed: Fixed, a: Int
   }
 }
 
-proof fn has_no_reason(passages: Passages, layout: Layout, fixed: Fixed, refusal: Refusal) {
-  require meets(passages, layout, fixed)
-  claim not explains(refusal, layout, fixed)
+proof fn has_no_reason(
+  passages: Passages,
+  layout: Layout,
+  fixed: Fixed,
+  doors: Doors,
+  refusal: Refusal,
+) {
+  require meets(passages, layout, fixed), doors.fit(layout)
+  claim not explains(refusal, layout, fixed, doors)
 
-  if explains(refusal, layout, fixed) {
+  if explains(refusal, layout, fixed, doors) {
     match refusal {
       :unknown_cells(cells) => {
-        prove mentions(fixed.walls, cells[0]) or mentions(fixed.passages, cells[0])
+        prove mentions(fixed.walls, cells[0])
+          or mentions(fixed.passages, cells[0])
+          or doors.mentions(cells[0])
       }
       :not_touching(pairs) | :wall_and_passage(pairs) => {
         prove lists(pairs, pairs[0].0, pairs[0].1)
@@ -99,19 +109,22 @@ proof fn has_no_reason(passages: Passages, layout: Layout, fixed: Fixed, refusal
           parts_no_cells(passages, layout, fixed, main, cut_off.cells[0])
         }
       }
+      :no_entrance | :no_exit => {}
     }
   }
 }
 
 // Any reason that's true of a request rules out every maze.
-pub proof fn reason_rules_out_mazes(layout: Layout, fixed: Fixed) {
+pub proof fn reason_rules_out_mazes(layout: Layout, fixed: Fixed, doors: Doors) {
   claim every refusal: Refusal {
-    if explains(refusal, layout, fixed) { is_impossible(layout, fixed) }
+    if explains(refusal, layout, fixed, doors) { is_impossible(layout, fixed, doors) }
   } by {
     prove every passages: Passages {
-      if meets(passages, layout, fixed) { not explains(refusal, layout, fixed) }
+      if meets(passages, layout, fixed) and doors.fit(layout) {
+        not explains(refusal, layout, fixed, doors)
+      }
     } by {
-      has_no_reason(passages, layout, fixed, refusal)
+      has_no_reason(passages, layout, fixed, doors, refusal)
     }
   }
 }

@@ -1,16 +1,17 @@
 // What it means for a refusal to name the cells responsible. None of this is compiled.
 
+import ./doors { Doors }
 import ./fixed { CutOff, Fixed, Refusal }
 import ./layout { Cell, Layout, Pair, lists, mentions }
 import ./routes { Trail }
 
 // Whether what a refusal says is true of the request. It names at least one case, and apart from a
 // loop, it names all the cases of its kind and nothing else.
-pub spec fn explains(refusal: Refusal, layout: Layout, fixed: Fixed) -> Bool {
+pub spec fn explains(refusal: Refusal, layout: Layout, fixed: Fixed, doors: Doors) -> Bool {
   match refusal {
     :unknown_cells(cells) => cells.size > 0 and every cell: Cell {
       cells.has(cell)
-        == ((mentions(fixed.walls, cell) or mentions(fixed.passages, cell))
+        == ((mentions(fixed.walls, cell) or mentions(fixed.passages, cell) or doors.mentions(cell))
           and not 0 <= cell < layout.cell_count)
     }
     :not_touching(pairs) => pairs.size > 0 and every a: Cell {
@@ -27,6 +28,8 @@ pub spec fn explains(refusal: Refusal, layout: Layout, fixed: Fixed) -> Bool {
     }
     :passage_loop(cells) => is_loop(fixed.passages, cells)
     :cut_off(cut_off) => is_cut_off(layout, fixed, cut_off)
+    :no_entrance => doors.entrances is some(cells) and cells.size == 0
+    :no_exit => doors.exits is some(cells) and cells.size == 0
   }
 }
 
