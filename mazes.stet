@@ -14,7 +14,9 @@ import ./core/passages { Passages }
 import ./core/reasons { explains }
 import ./core/routes { is_longest, is_perfect }
 import ./core/shapes
-import ./core/solution as solving { is_far_apart, solve, solves, suggest }
+import ./core/solution as solving {
+  is_best_pair, is_far_apart, solve, solves, suggest, suggest_among,
+}
 import ./core/styles
 import ./core/survey { Survey, still_reached }
 import ./core/trees { tree_is_perfect }
@@ -35,6 +37,7 @@ pub type Solution = solving.Solution
 pub type Maze {
   pub readonly layout: Layout,
   pub readonly fixed: Fixed,
+  pub readonly doors: Doors,
   // The suggested entrance and exit, and the way between them.
   pub readonly solution: Solution,
   pub readonly loop_count: Size = 0,
@@ -56,30 +59,41 @@ pub type Maze {
   claim count_open(@layout, @open) == @layout.cell_count - 1 + @loop_count
   // The solution is a route from the entrance to the exit, and no way between them is shorter.
   claim solves(@solution, @open)
-  // Before loops are added, the entrance and exit are as far apart as possible.
-  claim if @loop_count == 0 { is_longest(@open, @solution.route) }
-  // Even with loops, they're at least half that far apart.
-  claim is_far_apart(@solution, @open)
+  // The entrance and exit are allowed, and before loops are added no allowed pair is farther apart.
+  claim @doors.allow(@solution.entrance, @solution.exit)
+  claim if @loop_count == 0 and @doors.are_given() { is_best_pair(@solution, @open, @doors) }
+  claim if @loop_count == 0 and not @doors.are_given() { is_longest(@open, @solution.route) }
+  // With no doors, they're at least half as far apart as possible even with loops.
+  claim if not @doors.are_given() { is_far_apart(@solution, @open) }
 
 // Carves a maze in which exactly one route joins any two cells. The same request and random numbers
-// give the same maze, and a refusal uses none of the numbers.
-pub fn carve(layout: Layout, style: Style, edit rng: Rng, fixed: Fixed = Fixed {}) -> Maze
-    fails Refusal {
+// give the same maze, and a refusal uses none of the numbers. Doors only decide where the entrance
+// and the exit are, and don't change the passages.
+pub fn carve(
+  layout: Layout,
+  style: Style,
+  edit rng: Rng,
+  fixed: Fixed = Fixed {},
+  doors: Doors = Doors {},
+) -> Maze fails Refusal {
   claim if succeeds {
-    result.layout == layout and result.fixed == fixed and result.loop_count == 0
+    result.layout == layout
+      and result.fixed == fixed
+      and result.doors == doors
+      and result.loop_count == 0
   }
 
   claim if succeeds {
-    meets(result.open, layout, fixed)
+    meets(result.open, layout, fixed) and doors.fit(layout)
   } else {
-    is_impossible(layout, fixed, Doors {})
+    is_impossible(layout, fixed, doors)
   }
 
   claim if fails refusal {
-    explains(refusal, layout, fixed, Doors {}) and identical(rng, old rng)
+    explains(refusal, layout, fixed, doors) and identical(rng, old rng)
   }
 
-  fixed.check(layout)
+  fixed.check(layout, doors)
   open = carve_passages(layout, style, fixed, edit rng)
 
   // The styles aren't proved, so what they made is checked. The proofs start from this check.
@@ -90,23 +104,33 @@ pub fn carve(layout: Layout, style: Style, edit rng: Rng, fixed: Fixed = Fixed {
 
   proof tree_is_perfect(survey, open)
   proof count_tree(layout, survey, open)
-  Maze { layout, fixed, solution: suggest(open, survey), open }
+  solution = if doors.are_given() {
+    suggest_among(doors, open, survey)
+  } else {
+    suggest(open, survey)
+  }
+
+  Maze { layout, fixed, doors, solution, open }
 }
 
 // Opens walls at dead ends, in a random order. Each adds one loop, and this returns how many it
 // added. It stops after `max_loops`, or once no more than `leave` dead ends are left. A dead end
 // stays if it has no wall that may be opened.
 //
-// If it adds any, it suggests a new entrance and exit, since a loop may be a shortcut between the
-// old ones. No cell is farther from the exit than the entrance is, but another two may be farther
-// apart.
+// A loop may be a shortcut between the entrance and the exit. If the maze was carved with doors,
+// they stay where they are. Otherwise it suggests new ones, if it adds any loops. No cell is then
+// farther from the exit than the entrance is, but another two may be farther apart.
 pub fn Maze.remove_dead_ends(
   edit self,
   edit rng: Rng,
   max_loops: Size = layouts.max_size,
   leave: Size = 0,
 ) -> Size {
-  claim @layout == old @layout and @fixed == old @fixed
+  claim @layout == old @layout and @fixed == old @fixed and @doors == old @doors
+  claim if @doors.are_given() {
+    @solution.entrance == old @solution.entrance and @solution.exit == old @solution.exit
+  }
+
   claim result <= max_loops and @loop_count == old @loop_count + result
   claim @passages().size == (old self).passages().size + result
   claim every a: Cell {
@@ -119,11 +143,15 @@ pub fn Maze.remove_dead_ends(
   if added > 0 {
     @loop_count += added
     survey = Survey.of(@open, @solution.exit)
-    prove every cell in 0..@layout.cell_count { survey.distances[cell] >= 0 } by {
-      still_reached((old self).open, @open, survey, cell, @solution.route.size - 1)
-    }
+    if @doors.are_given() {
+      @solution = solve(@open, survey, @solution.entrance)
+    } else {
+      prove every cell in 0..@layout.cell_count { survey.distances[cell] >= 0 } by {
+        still_reached((old self).open, @open, survey, cell, @solution.route.size - 1)
+      }
 
-    @solution = suggest(@open, survey)
+      @solution = suggest(@open, survey)
+    }
   }
 
   added

@@ -5,7 +5,14 @@ import ./layout { Cell, Layout }
 // A list that's left out allows every cell. Order and repeats don't matter.
 pub data Doors { entrances: List<Cell>? = none, exits: List<Cell>? = none }
 
-// Returns the cells in both lists.
+pub fn Doors.are_given(self) -> Bool { @entrances is not none or @exits is not none }
+
+pub spec fn Doors.allow(self, entrance: Int, exit: Int) -> Bool {
+  (if @entrances is some(entrances) { entrances.has(entrance) })
+    and if @exits is some(exits) { exits.has(exit) }
+}
+
+// Returns the cells that are in either list.
 pub fn Doors.listed(self) -> List<Cell> {
   claim every cell: Cell { result.has(cell) == @mentions(cell) }
 

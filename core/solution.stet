@@ -1,5 +1,6 @@
 // The way through a maze, and how hard it is to find.
 
+import ./doors { Doors }
 import ./layout { Cell }
 import ./passages { Passages }
 import ./routes { Trail, is_longest, is_route, is_shortest_route, is_walk, is_within }
@@ -37,6 +38,22 @@ pub spec fn is_far_apart(solution: Solution, passages: Passages) -> Bool {
   }
 }
 
+// Whether no route between allowed doors is longer than the solution, and none that's as long has a
+// lower entrance, or the same entrance and a lower exit.
+pub spec fn is_best_pair(solution: Solution, passages: Passages, doors: Doors) -> Bool {
+  every entrance in 0..passages.exits.size {
+    every exit in 0..passages.exits.size {
+      every other: Trail {
+        if doors.allow(entrance, exit) and is_route(passages, other.cells, entrance, exit) {
+          other.cells.size < solution.route.size
+            or (other.cells.size == solution.route.size
+              and (solution.entrance, solution.exit) <= (entrance, exit))
+        }
+      }
+    }
+  }
+}
+
 // Returns a shortest way from `entrance` to the survey's goal.
 pub fn solve(passages: Passages, survey: Survey, entrance: Cell) -> Solution {
   proved require survey.describes(passages)
@@ -70,6 +87,41 @@ pub fn suggest(passages: Passages, survey: Survey) -> Solution {
   proof second_survey_reaches_all(survey, to_exit, passages)
   proof depth_limits_distances(to_exit, passages, solution.route.size - 1)
   solution
+}
+
+// Chooses the allowed entrance and exit that are farthest apart, given a survey of a maze with no
+// loops toward any cell. However many doors there are, that only takes four more surveys.
+pub fn suggest_among(doors: Doors, passages: Passages, survey: Survey) -> Solution {
+  proved require is_tree(survey, passages)
+  claim solves(result, passages) and doors.allow(result.entrance, result.exit)
+  claim is_best_pair(result, passages, doors)
+
+  entrances = doors.entrances else List.filled_by(passages.exits.size, cell => cell)
+  exits = doors.exits else List.filled_by(passages.exits.size, cell => cell)
+
+  // These are the two exits that are farthest apart. From any cell, no exit is farther than both.
+  first = Survey.of(passages, farthest_of(exits, survey.distances))
+  second = Survey.of(passages, farthest_of(exits, first.distances))
+  to_far_exit = List.filled_by(passages.exits.size, cell => {
+    max(first.distances[cell], second.distances[cell])
+  })
+
+  // Another exit may be just as far from the entrance as those are, and lower.
+  entrance = farthest_of(entrances, to_far_exit)
+  exit = farthest_of(exits, Survey.of(passages, entrance).distances)
+  solve(passages, Survey.of(passages, exit), entrance)
+}
+
+// Returns the lowest of the cells that have the greatest distance.
+fn farthest_of(cells: [Cell], distances: [Int]) -> Cell {
+  require not cells.is_empty()
+
+  var farthest = cells[0]
+  for cell in cells {
+    if (-distances[cell], cell) < (-distances[farthest], farthest) { farthest = cell }
+  }
+
+  farthest
 }
 
 fn count_wrong_turns(passages: Passages, survey: Survey, route: [Cell]) -> List<Int> {

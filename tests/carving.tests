@@ -1,6 +1,6 @@
 import mazes { Circle, CutOff, Fixed, Grid, Layout, Pair, Refusal, Style, carve }
 import random
-import ./model { Request, Sketch, joins, reachable, routes, tiny_requests }
+import ./model { Request, Sketch, draw_doors, joins, reachable, routes, tiny_requests }
 
 // Returns each pair once with its lower cell first, in ascending order.
 fn tidy(pairs: [Pair]) -> List<Pair> {
@@ -14,7 +14,9 @@ fn cells_in(pairs: [Pair]) -> List<Int> {
 // Checks that a refusal gives the first reason that applies, and names just the cells behind it.
 fn check_refusal(request: Request, refusal: Refusal) {
   (walls, passages) = (tidy(request.fixed.walls), tidy(request.fixed.passages))
-  unknown = cells_in(walls + passages).filter(cell => not 0 <= cell < request.cell_count)
+  doors = (request.doors.entrances else []) + (request.doors.exits else [])
+  named = cells_in(walls + passages + doors.map(cell => (cell, cell)))
+  unknown = named.filter(cell => not 0 <= cell < request.cell_count)
   apart = tidy(walls + passages).filter(((a, b)) => not joins(request.touching, a, b))
   both = walls.filter(wall => passages.has(wall))
   if not unknown.is_empty() {
@@ -25,8 +27,12 @@ fn check_refusal(request: Request, refusal: Refusal) {
     expect refusal == :wall_and_passage(both) and refusal.cells() == cells_in(both)
   } else if passages.any(((a, b)) => routes(passages, a, b).size > 1) {
     check_loop(request, refusal)
-  } else {
+  } else if reachable(request.free_borders(), 0).size < request.cell_count {
     check_cut_off(request, refusal)
+  } else if request.doors.entrances is some([]) {
+    expect refusal == :no_entrance and refusal.cells() == []
+  } else {
+    expect request.doors.exits is some([]) and refusal == :no_exit and refusal.cells() == []
   }
 }
 
@@ -51,14 +57,14 @@ fn check_cut_off(request: Request, refusal: Refusal) {
 fn carve_and_check(request: Request, style: Style, seed: Int) -> Bool {
   var rng = random.new(seed), untouched = random.new(seed)
   layout = request.layout()
-  maze = carve(layout, style, edit rng, request.fixed) catch refusal {
+  maze = carve(layout, style, edit rng, request.fixed, request.doors) catch refusal {
     check_refusal(request, refusal)
-    expect request.fixed.check(layout) fails reason and reason == refusal
+    expect request.fixed.check(layout, request.doors) fails reason and reason == refusal
     expect rng.next() == untouched.next()
     return false
   }
 
-  expect request.fixed.check(layout) succeeds
+  expect request.fixed.check(layout, request.doors) succeeds
   passages = maze.passages()
   expect request.is_met_by(passages)
   expect (passages + maze.walls()).sorted() == request.touching.sorted()
@@ -99,6 +105,25 @@ test "a request with slips in it is met, or refused for the first reason that ap
     }
 
     _ = carve_and_check(request, Style.all[seed % 3], seed)
+  }
+}
+
+test "a request with an unknown door or an empty list is refused for the first reason that applies" {
+  var rng = random.new(1)
+  for seed in 0..3_000 {
+    var request = Sketch { seed: u32(seed), cell_count: u8(rng.between(1, 10)) }.request()
+    request.doors = draw_doors(request.cell_count, edit rng)
+    for _ in 0..rng.between(1, 2) {
+      edit cells = if rng.chance(0.5) { request.doors.entrances } else { request.doors.exits }
+      unknown = if rng.chance(0.5) { -1 } else { request.cell_count }
+      cells = if rng.chance(0.7) { [] } else { (cells else []) + [unknown] }
+    }
+
+    if rng.chance(0.2) {
+      request.fixed.walls.push((0, rng.between(0, request.cell_count + 1)))
+    }
+
+    expect not carve_and_check(request, Style.all[seed % 3], seed)
   }
 }
 

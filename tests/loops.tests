@@ -1,6 +1,6 @@
 import mazes { Fixed, Grid, Layout, Maze, Pair, Style, carve }
 import random { Rng }
-import ./model { Request, Sketch, check_solution, dead_ends, distance, joins }
+import ./model { Request, Sketch, check_solution, dead_ends, distance, draw_doors, joins }
 import ./odds { Odds, Tally, fits }
 
 type Few = Int where 0 <= it <= 4
@@ -36,8 +36,14 @@ fn remove_and_check(request: Request, edit maze: Maze, round: Round, edit rng: R
 
   check_solution(passages, request.cell_count, maze.solution)
   expect maze.solution.steps() >= distance(passages, before.solution.entrance, before.solution.exit)
+  if request.has_doors() {
+    expect maze.solution.entrance == before.solution.entrance
+    expect maze.solution.exit == before.solution.exit
+  }
+
   for cell in 0..request.cell_count {
-    expect distance(passages, cell, maze.solution.exit) <= maze.solution.steps()
+    expect request.has_doors()
+      or distance(passages, cell, maze.solution.exit) <= maze.solution.steps()
     check_solution(passages, request.cell_count, maze.solve_between(cell, 0))
   }
 }
@@ -51,6 +57,18 @@ test "loops keep to the request and to their limits" (
   layout = request.layout()
   var rng = random.new(sketch.seed)
   var maze = carve(layout, style, edit rng, request.fixed) catch _ { return }
+  for round in rounds { remove_and_check(request, edit maze, round, edit rng) }
+}
+
+test "loops don't move doors, and keep to the request and to their limits" (
+  sketch: Sketch,
+  style: Style,
+  rounds: [Round; 3],
+) {
+  var rng = random.new(sketch.seed)
+  request = Request { ..sketch.request(), doors: draw_doors(sketch.cell_count, edit rng) }
+  layout = request.layout()
+  var maze = carve(layout, style, edit rng, request.fixed, request.doors) catch _ { return }
   for round in rounds { remove_and_check(request, edit maze, round, edit rng) }
 }
 

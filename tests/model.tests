@@ -1,12 +1,17 @@
 // Small requests, and slow, plain answers to questions about them. It's written from the spec, and
 // uses none of the package's logic.
 
-import mazes { Fixed, Layout, Pair, Solution }
-import random
+import mazes { Doors, Fixed, Layout, Pair, Solution }
+import random { Rng }
 
 pub type Border = apart | free | wall | passage
 
-pub data Request { cell_count: Int, touching: List<Pair> = [], fixed: Fixed = Fixed {} }
+pub data Request {
+  cell_count: Int,
+  touching: List<Pair> = [],
+  fixed: Fixed = Fixed {},
+  doors: Doors = Doors {},
+}
 
 // `borders` describes the pairs (0, 1), (0, 2), (1, 2), (0, 3) and so on. Any others are free.
 pub fn Request.new(cell_count: Int, borders: [Border]) -> Request {
@@ -50,6 +55,37 @@ pub fn Sketch.request(self) -> Request {
     :passage,
   ]
   Request.new(@cell_count, List.filled_by(45, _ => odds[rng.below(odds.size)]))
+}
+
+// Each list is left out, or has a few cells in any order, perhaps with repeats.
+pub fn draw_doors(cell_count: Int, edit rng: Rng) -> Doors {
+  Doors { entrances: draw_cells(cell_count, edit rng), exits: draw_cells(cell_count, edit rng) }
+}
+
+fn draw_cells(cell_count: Int, edit rng: Rng) -> List<Int>? {
+  if rng.chance(0.3) { return none }
+  List.filled_by(rng.between(1, cell_count), _ => rng.below(cell_count))
+}
+
+pub fn Request.has_doors(self) -> Bool { @doors != Doors {} }
+
+// Tries every allowed pair in ascending order, and returns the first of those that are farthest
+// apart.
+pub fn Request.best_doors(self, passages: [Pair]) -> (Int, Int) {
+  var best = (0, 0), most_steps = -1
+  for entrance in 0..@cell_count {
+    if @doors.entrances is some(cells) and not cells.has(entrance) { continue }
+    for exit in 0..@cell_count {
+      if @doors.exits is some(cells) and not cells.has(exit) { continue }
+      steps = distance(passages, entrance, exit)
+      if steps > most_steps {
+        best = (entrance, exit)
+        most_steps = steps
+      }
+    }
+  }
+
+  best
 }
 
 pub fn Request.layout(self) -> Layout { Layout.new(@cell_count, @touching) }
