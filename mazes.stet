@@ -15,7 +15,8 @@ import ./core/reasons { explains }
 import ./core/routes { is_longest, is_perfect }
 import ./core/shapes
 import ./core/solution as solving {
-  is_best_pair, is_far_apart, solve, solves, suggest, suggest_among,
+  count_wrong_turns, has_no_new_way, is_best_pair, is_far_apart, solve, solves, suggest,
+  suggest_among,
 }
 import ./core/styles
 import ./core/survey { Survey, still_reached }
@@ -120,15 +121,23 @@ pub fn carve(
 // A loop may be a shortcut between the entrance and the exit. If the maze was carved with doors,
 // they stay where they are. Otherwise it suggests new ones, if it adds any loops. No cell is then
 // farther from the exit than the entrance is, but another two may be farther apart.
+//
+// With `keep_solution`, the entrance, the exit and the route all stay as they are. A wall may then
+// be opened only if it gives no new way between them that's as short as the route, or shorter.
 pub fn Maze.remove_dead_ends(
   edit self,
   edit rng: Rng,
   max_loops: Size = layouts.max_size,
   leave: Size = 0,
+  keep_solution: Bool = false,
 ) -> Size {
   claim @layout == old @layout and @fixed == old @fixed and @doors == old @doors
-  claim if @doors.are_given() {
+  claim if @doors.are_given() or keep_solution {
     @solution.entrance == old @solution.entrance and @solution.exit == old @solution.exit
+  }
+
+  claim if keep_solution {
+    @solution.route == old @solution.route and has_no_new_way(@solution, (old self).open, @open)
   }
 
   claim result <= max_loops and @loop_count == old @loop_count + result
@@ -139,11 +148,14 @@ pub fn Maze.remove_dead_ends(
     }
   }
 
-  added = open_dead_ends(edit @open, @layout, @fixed, max_loops, leave, edit rng)
+  kept = if keep_solution { @solution } else { none }
+  added = open_dead_ends(edit @open, @layout, @fixed, max_loops, leave, kept, edit rng)
   if added > 0 {
     @loop_count += added
     survey = Survey.of(@open, @solution.exit)
-    if @doors.are_given() {
+    if keep_solution {
+      @solution.wrong_turns = count_wrong_turns(@open, survey, @solution.route)
+    } else if @doors.are_given() {
       @solution = solve(@open, survey, @solution.entrance)
     } else {
       prove every cell in 0..@layout.cell_count { survey.distances[cell] >= 0 } by {

@@ -5,15 +5,19 @@ import ./counting { count_open, opening_adds_one }
 import ./fixed { Fixed }
 import ./layout { Cell, Layout, Pair, lists }
 import ./passages { Passages }
+import ./shortcuts { Shortcuts }
+import ./solution { Solution }
 
 // Opens some walls that aren't fixed, each at a dead end, and returns how many. It stops after
-// `max_loops`, or once no more than `leave` dead ends are left.
+// `max_loops`, or once no more than `leave` dead ends are left. If a solution is to be `kept`, it
+// opens no wall that would give a new way that's as short or shorter.
 pub fn open_dead_ends(
   edit passages: Passages,
   layout: Layout,
   fixed: Fixed,
   max_loops: Size,
   leave: Size,
+  kept: Solution?,
   edit rng: Rng,
 ) -> Size {
   claim result <= max_loops and passages.exits.size == old passages.exits.size
@@ -29,9 +33,10 @@ pub fn open_dead_ends(
     }
   }
 
-  ways_out = ways_out_of_dead_ends(passages, fixed.openable(layout))
+  var ways_out = ways_out_of_dead_ends(passages, fixed.openable(layout))
   var dead_ends = passages.dead_ends(), opened = 0
   var remaining = dead_ends.size
+  var shortcuts = kept.map(solution => Shortcuts.of(passages, solution))
   rng.shuffle(edit dead_ends)
   for cell in dead_ends {
     // `opened` counts the passages that are new, and no passage has been shut.
@@ -43,7 +48,11 @@ pub fn open_dead_ends(
     }
 
     if opened == max_loops or remaining <= leave { break }
-    if not passages.is_dead_end(cell) or ways_out[cell].is_empty() { continue }
+    if not passages.is_dead_end(cell) { continue }
+
+    // Loops only bring cells nearer, so a wall that's a shortcut now always will be.
+    if shortcuts is some(known) { ways_out[cell].retain(other => not known.has(cell, other)) }
+    if ways_out[cell].is_empty() { continue }
 
     other = choose_way_out(passages, ways_out[cell], edit rng)
     remaining -= if passages.is_dead_end(other) { 2 } else { 1 }
@@ -57,6 +66,7 @@ pub fn open_dead_ends(
     spec before = passages
     passages.open(cell, other)
     proof opening_adds_one(layout, before, passages, cell, other)
+    if edit shortcuts is some(known) { known.update(passages, cell, other) }
     opened += 1
   }
 

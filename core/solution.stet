@@ -54,6 +54,17 @@ pub spec fn is_best_pair(solution: Solution, passages: Passages, doors: Doors) -
   }
 }
 
+// Whether each route between the solution's ends that's as short as it is, or shorter, was there
+// before.
+pub spec fn has_no_new_way(solution: Solution, before: Passages, after: Passages) -> Bool {
+  every way: Trail {
+    if is_route(after, way.cells, solution.entrance, solution.exit)
+        and way.cells.size <= solution.route.size {
+      is_route(before, way.cells, solution.entrance, solution.exit)
+    }
+  }
+}
+
 // Returns a shortest way from `entrance` to the survey's goal.
 pub fn solve(passages: Passages, survey: Survey, entrance: Cell) -> Solution {
   proved require survey.describes(passages)
@@ -124,7 +135,7 @@ fn farthest_of(cells: [Cell], distances: [Int]) -> Cell {
   farthest
 }
 
-fn count_wrong_turns(passages: Passages, survey: Survey, route: [Cell]) -> List<Int> {
+pub fn count_wrong_turns(passages: Passages, survey: Survey, route: [Cell]) -> List<Int> {
   List.filled_by(route.size, at => {
     cell = route[at]
     if cell == survey.goal { return 0 }

@@ -1,14 +1,16 @@
-import mazes { Fixed, Grid, Layout, Maze, Pair, Style, carve }
+import mazes { Doors, Fixed, Grid, Layout, Maze, Pair, Solution, Style, carve }
 import random { Rng }
-import ./model { Request, Sketch, check_solution, dead_ends, distance, draw_doors, joins }
+import ./model {
+  Request, Sketch, check_solution, dead_ends, distance, draw_doors, joins, short_ways, would_spoil,
+}
 import ./odds { Odds, Tally, fits }
 
 type Few = Int where 0 <= it <= 4
-data Round { max_loops: Few, leave: Few }
+data Round { max_loops: Few, leave: Few, keep_solution: Bool }
 
 fn remove_and_check(request: Request, edit maze: Maze, round: Round, edit rng: Rng) {
   before = copy maze
-  added = maze.remove_dead_ends(edit rng, round.max_loops, round.leave)
+  added = maze.remove_dead_ends(edit rng, round.max_loops, round.leave, round.keep_solution)
   passages = maze.passages()
   left = dead_ends(passages, request.cell_count)
 
@@ -30,8 +32,15 @@ fn remove_and_check(request: Request, edit maze: Maze, round: Round, edit rng: R
   // It only stops short of both limits if no dead end has a wall that may be opened.
   if added < round.max_loops and left.size > round.leave {
     for (a, b) in maze.walls() {
-      if left.has(a) or left.has(b) { expect joins(request.fixed.walls, a, b) }
+      if not left.has(a) and not left.has(b) { continue }
+      expect joins(request.fixed.walls, a, b)
+        or (round.keep_solution and would_spoil(passages, (a, b), before.solution))
     }
+  }
+
+  if round.keep_solution {
+    expect maze.solution.route == before.solution.route
+    expect short_ways(passages, maze.solution) == short_ways(before.passages(), before.solution)
   }
 
   check_solution(passages, request.cell_count, maze.solution)
@@ -70,6 +79,21 @@ test "loops don't move doors, and keep to the request and to their limits" (
   layout = request.layout()
   var maze = carve(layout, style, edit rng, request.fixed, request.doors) catch _ { return }
   for round in rounds { remove_and_check(request, edit maze, round, edit rng) }
+}
+
+// In a grid the ways are longer than in a sketch, so it more often takes several loops to make a
+// shortcut. The middle round may leave the solution with a twin, which the last has to put up with.
+test "loops that keep the solution count all the loops so far" {
+  layout = each(Grid.square(5, 5).layout, Grid.hexagonal(5, 4).layout)
+  var rng = random.new(1)
+  for seed in 0..100 {
+    doors = if seed % 2 == 0 { Doors {} } else { draw_doors(layout.cell_count, edit rng) }
+    request = Request { cell_count: layout.cell_count, touching: layout.borders, doors }
+    var maze = carve(layout, Style.all[seed % 3], edit rng, doors: doors)
+    for (max_loops, keep_solution) in [(2, true), (rng.below(2), false), (4, true)] {
+      remove_and_check(request, edit maze, Round { max_loops, leave: 0, keep_solution }, edit rng)
+    }
+  }
 }
 
 test "with no limits, a grid is left with no dead ends" {
@@ -135,10 +159,21 @@ test "with all of its loops, a grid's entrance and exit are still far apart" {
 }
 
 // A loop starts at any dead end that has a wall which may be opened. It goes through any such wall,
-// but to another dead end if it can.
-fn add_loop_odds(request: Request, passages: [Pair], max_loops: Int, chance: F64, edit odds: Odds) {
+// but to another dead end if it can. No wall may be opened that would spoil a `kept` solution.
+fn add_loop_odds(
+  request: Request,
+  passages: [Pair],
+  kept: Solution?,
+  max_loops: Int,
+  chance: F64,
+  edit odds: Odds,
+) {
   ends = dead_ends(passages, request.cell_count)
-  shut = request.free_borders().filter(((a, b)) => not joins(passages, a, b))
+  var shut = request.free_borders().filter(((a, b)) => not joins(passages, a, b))
+  if kept is some(solution) {
+    shut.retain(wall => not would_spoil(passages, wall, solution))
+  }
+
   starts = ends.filter(cell => shut.any(((a, b)) => a == cell or b == cell))
   if max_loops == 0 or starts.is_empty() {
     odds.get_or_insert(passages.sorted(), 0.0) += chance
@@ -151,7 +186,7 @@ fn add_loop_odds(request: Request, passages: [Pair], max_loops: Int, chance: F64
     choices = if shared_walls.is_empty() { walls } else { shared_walls }
     for wall in choices {
       share = chance / F64(starts.size * choices.size)
-      add_loop_odds(request, passages + [wall], max_loops - 1, share, edit odds)
+      add_loop_odds(request, passages + [wall], kept, max_loops - 1, share, edit odds)
     }
   }
 }
@@ -180,16 +215,18 @@ test "no dead end or wall is favored, however few loops are allowed" {
     (7, 11),
   ]
   request = Request { cell_count: 12, touching, fixed: Fixed { walls: [(2, 3)], passages } }
-  max_loops = each(1, 2, 12)
+  (max_loops, keep_solution) = (each(1, 2, 12), each(false, true))
 
   var rng = random.new(1), tally = Tally(), odds = Odds()
   for _ in 0..10_000 {
     var maze = carve(request.layout(), :merging, edit rng, request.fixed)
-    _ = maze.remove_dead_ends(edit rng, max_loops)
+    _ = maze.remove_dead_ends(edit rng, max_loops, keep_solution: keep_solution)
     tally.increment(maze.passages())
   }
 
-  add_loop_odds(request, passages, max_loops, 1.0, edit odds)
+  solution = carve(request.layout(), :merging, edit rng, request.fixed).solution
+  kept = if keep_solution { solution } else { none }
+  add_loop_odds(request, passages, kept, max_loops, 1.0, edit odds)
   expect fits(tally, odds)
 }
 

@@ -155,6 +155,17 @@ pub fn distance(passages: [Pair], from: Int, to: Int) -> Int {
   fewest_cells - 1
 }
 
+// Returns every way between a solution's ends that's as short as it is, or shorter.
+pub fn short_ways(passages: [Pair], solution: Solution) -> List<List<Int>> {
+  ways = routes(passages, solution.entrance, solution.exit)
+  ways.filter(way => way.size <= solution.route.size).sorted()
+}
+
+// Whether opening this wall would give another of those.
+pub fn would_spoil(passages: [Pair], wall: Pair, solution: Solution) -> Bool {
+  short_ways(passages + [wall], solution) != short_ways(passages, solution)
+}
+
 // Checks that a solution is a shortest route, and counts its wrong turns again.
 pub fn check_solution(passages: [Pair], cell_count: Int, solution: Solution) {
   route = solution.route
