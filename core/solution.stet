@@ -6,7 +6,8 @@ import ./passages { Passages }
 import ./routes { Trail, is_longest, is_route, is_shortest_route, is_walk, is_within }
 import ./survey { Survey, no_shorter_walk }
 import ./trees {
-  depth_limits_distances, is_tree, second_survey_finds_longest, second_survey_reaches_all,
+  depth_limits_distances, is_tree, measures_tree, route_size, second_survey_finds_longest,
+  second_survey_reaches_all, steps_apart, two_cells_are_farthest,
 }
 
 pub data Solution {
@@ -119,13 +120,46 @@ pub fn suggest_among(doors: Doors, passages: Passages, survey: Survey) -> Soluti
 
   // Another exit may be just as far from the entrance as those are, and lower.
   entrance = farthest_of(entrances, to_far_exit)
-  exit = farthest_of(exits, Survey.of(passages, entrance).distances)
-  solve(passages, Survey.of(passages, exit), entrance)
+  to_entrance = Survey.of(passages, entrance)
+  exit = farthest_of(exits, to_entrance.distances)
+  to_exit = Survey.of(passages, exit)
+  solution = solve(passages, to_exit, entrance)
+
+  proof measures_tree(survey, first, passages)
+  proof measures_tree(survey, second, passages)
+  proof measures_tree(survey, to_entrance, passages)
+  proof measures_tree(survey, to_exit, passages)
+  prove every cell in 0..passages.exits.size {
+    to_far_exit[cell]
+      == max(steps_apart(survey, cell, first.goal), steps_apart(survey, cell, second.goal))
+  }
+
+  prove solution.route.size > to_far_exit[entrance]
+  prove every from in 0..passages.exits.size {
+    every to in 0..passages.exits.size {
+      every other: Trail {
+        if doors.allow(from, to) and is_route(passages, other.cells, from, to) {
+          other.cells.size < solution.route.size
+            or (other.cells.size == solution.route.size and (entrance, exit) <= (from, to))
+        }
+      }
+    }
+  } by {
+    prove entrances.has(from) and exits.has(to)
+    route_size(survey, passages, other.cells, from, to)
+    two_cells_are_farthest(survey, first.goal, second.goal, to, from)
+  }
+
+  solution
 }
 
 // Returns the lowest of the cells that have the greatest distance.
 fn farthest_of(cells: [Cell], distances: [Int]) -> Cell {
   require not cells.is_empty()
+  claim cells.has(result) and 0 <= result < distances.size
+  claim every cell in cells {
+    0 <= cell < distances.size and (-distances[result], result) <= (-distances[cell], cell)
+  }
 
   var farthest = cells[0]
   for cell in cells {

@@ -16,7 +16,7 @@ pub spec fn is_tree(survey: Survey, passages: Passages) -> Bool {
     }
 }
 
-spec fn is_reached(survey: Survey, cell: Int) -> Bool {
+pub spec fn is_reached(survey: Survey, cell: Int) -> Bool {
   0 <= cell < survey.distances.size and survey.distances[cell] >= 0
 }
 
@@ -110,7 +110,7 @@ pub proof fn tree_is_perfect(survey: Survey, passages: Passages) {
 
 // The number of steps in `tree_route`. Ends that are equally deep step up together here, so that
 // neither end is special.
-spec fn steps_apart(survey: Survey, a: Int, b: Int) -> Int {
+pub spec fn steps_apart(survey: Survey, a: Int, b: Int) -> Int {
   claim result >= 0
   decreases (survey.distances.get(a) else 0) + (survey.distances.get(b) else 0)
 
@@ -191,6 +191,101 @@ pub proof fn second_survey_finds_longest(
     surveys_agree(survey, second, passages, from)
     surveys_agree(survey, second, passages, to)
   }
+}
+
+// There are three ways to pair off four cells of a tree, and none has more steps in all than both
+// of the others do. To see that, step up whichever of the cells are deepest.
+proof fn four_cells(survey: Survey, a: Int, b: Int, c: Int, d: Int) {
+  require is_reached(survey, a), is_reached(survey, b), is_reached(survey, c), is_reached(survey, d)
+  claim steps_apart(survey, a, b) + steps_apart(survey, c, d) <= max(
+    steps_apart(survey, a, c) + steps_apart(survey, b, d),
+    steps_apart(survey, a, d) + steps_apart(survey, b, c),
+  )
+  decreases survey.distances[a] + survey.distances[b] + survey.distances[c] + survey.distances[d]
+
+  depth = max(
+    max(survey.distances[a], survey.distances[b]),
+    max(survey.distances[c], survey.distances[d]),
+  )
+  if a == c or a == d or b == c or b == d {
+    // Another pairing is the same two pairs, perhaps the other way round.
+    tree_route_size(survey, a, b)
+    tree_route_size(survey, c, d)
+  } else {
+    (a_up, b_up) = (raised(survey, a, depth), raised(survey, b, depth))
+    (c_up, d_up) = (raised(survey, c, depth), raised(survey, d, depth))
+    four_cells(survey, a_up, b_up, c_up, d_up)
+    raising_nears(survey, a, b, depth)
+    raising_nears(survey, a, c, depth)
+    raising_nears(survey, a, d, depth)
+    raising_nears(survey, b, c, depth)
+    raising_nears(survey, b, d, depth)
+    raising_nears(survey, c, d, depth)
+  }
+}
+
+// A cell steps up if it's at this depth.
+spec fn raised(survey: Survey, cell: Int, depth: Int) -> Int {
+  if is_reached(survey, cell) and survey.distances[cell] == depth {
+    survey.next[cell]
+  } else {
+    cell
+  }
+}
+
+// Two different cells get one step nearer for each of them that's raised.
+proof fn raising_nears(survey: Survey, a: Int, b: Int, depth: Int) {
+  require is_reached(survey, a), is_reached(survey, b)
+  require depth > 0, depth >= survey.distances[a], depth >= survey.distances[b]
+  claim steps_apart(survey, a, b)
+    == if a == b {
+      0
+    } else {
+      steps_apart(survey, raised(survey, a, depth), raised(survey, b, depth))
+        + (if survey.distances[a] == depth { 1 } else { 0 })
+        + (if survey.distances[b] == depth { 1 } else { 0 })
+    }
+}
+
+// Among some cells, `first` is the deepest and `second` is the farthest from it. From anywhere, no
+// other is farther than both of those.
+pub proof fn two_cells_are_farthest(
+  survey: Survey,
+  first: Int,
+  second: Int,
+  other: Int,
+  from: Int,
+) {
+  require is_reached(survey, first), is_reached(survey, second)
+  require is_reached(survey, other), is_reached(survey, from)
+  require survey.distances[first] >= max(survey.distances[second], survey.distances[other])
+  require steps_apart(survey, second, first) >= steps_apart(survey, other, first)
+  claim steps_apart(survey, from, other)
+    <= max(steps_apart(survey, from, first), steps_apart(survey, from, second))
+
+  deep_cell_is_far(survey, first, other, second)
+  four_cells(survey, from, other, first, second)
+  tree_route_size(survey, first, second)
+}
+
+// Any survey of a tree gives the steps between each cell and its goal, either way round.
+pub proof fn measures_tree(survey: Survey, second: Survey, passages: Passages) {
+  require is_tree(survey, passages), second.describes(passages)
+  claim every cell in 0..passages.exits.size {
+    second.distances[cell] == steps_apart(survey, cell, second.goal)
+      and second.distances[cell] == steps_apart(survey, second.goal, cell)
+  } by {
+    surveys_agree(survey, second, passages, cell)
+    tree_route_size(survey, cell, second.goal)
+  }
+}
+
+pub proof fn route_size(survey: Survey, passages: Passages, cells: [Int], from: Int, to: Int) {
+  require is_tree(survey, passages), is_route(passages, cells, from, to)
+  claim cells.size == steps_apart(survey, from, to) + 1
+
+  only_route(survey, passages, cells, from, to)
+  tree_route_size(survey, from, to)
 }
 
 // If one survey reaches every cell, so does any other of the same passages.
