@@ -15,8 +15,8 @@ import ./core/reasons { explains }
 import ./core/routes { is_longest, is_perfect }
 import ./core/shapes
 import ./core/solution as solving {
-  count_wrong_turns, has_no_new_way, is_best_pair, is_far_apart, solve, solves, suggest,
-  suggest_among,
+  count_wrong_turns, has_no_new_way, is_best_pair, is_far_apart, solve, solves, still_far_apart,
+  still_solves, suggest, suggest_among,
 }
 import ./core/styles
 import ./core/survey { Survey, still_reached }
@@ -154,6 +154,11 @@ pub fn Maze.remove_dead_ends(
     @loop_count += added
     survey = Survey.of(@open, @solution.exit)
     if keep_solution {
+      proof still_solves(@solution, (old self).open, @open, survey)
+      prove if not @doors.are_given() { is_far_apart(@solution, @open) } by {
+        still_far_apart(@solution, (old self).open, @open)
+      }
+
       @solution.wrong_turns = count_wrong_turns(@open, survey, @solution.route)
     } else if @doors.are_given() {
       @solution = solve(@open, survey, @solution.entrance)

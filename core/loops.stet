@@ -5,8 +5,8 @@ import ./counting { count_open, opening_adds_one }
 import ./fixed { Fixed }
 import ./layout { Cell, Layout, Pair, lists }
 import ./passages { Passages }
-import ./shortcuts { Shortcuts }
-import ./solution { Solution }
+import ./shortcuts { Shortcuts, opening_keeps_solution }
+import ./solution { Solution, has_no_new_way }
 
 // Opens some walls that aren't fixed, each at a dead end, and returns how many. It stops after
 // `max_loops`, or once no more than `leave` dead ends are left. If a solution is to be `kept`, it
@@ -22,6 +22,7 @@ pub fn open_dead_ends(
 ) -> Size {
   claim result <= max_loops and passages.exits.size == old passages.exits.size
   claim count_open(layout, passages) == count_open(layout, old passages) + result
+  claim if kept is some(solution) { has_no_new_way(solution, old passages, passages) }
   claim if result == 0 { passages == old passages }
   claim every a: Cell {
     every b: Cell {
@@ -33,7 +34,7 @@ pub fn open_dead_ends(
     }
   }
 
-  var ways_out = ways_out_of_dead_ends(passages, fixed.openable(layout))
+  ways_out = ways_out_of_dead_ends(passages, fixed.openable(layout))
   var dead_ends = passages.dead_ends(), opened = 0
   var remaining = dead_ends.size
   var shortcuts = kept.map(solution => Shortcuts.of(passages, solution))
@@ -47,14 +48,22 @@ pub fn open_dead_ends(
       }
     }
 
+    invariant if kept is some(solution) {
+      has_no_new_way(solution, old passages, passages)
+        and shortcuts is some(known)
+        and known.describes(passages, solution)
+    }
+
+    invariant (shortcuts is none) == (kept is none)
+
     if opened == max_loops or remaining <= leave { break }
     if not passages.is_dead_end(cell) { continue }
 
     // Loops only bring cells nearer, so a wall that's a shortcut now always will be.
-    if shortcuts is some(known) { ways_out[cell].retain(other => not known.has(cell, other)) }
-    if ways_out[cell].is_empty() { continue }
+    choices = harmless_ways_out(shortcuts, cell, ways_out[cell])
+    if choices.is_empty() { continue }
 
-    other = choose_way_out(passages, ways_out[cell], edit rng)
+    other = choose_way_out(passages, choices, edit rng)
     remaining -= if passages.is_dead_end(other) { 2 } else { 1 }
 
     // The cell's one passage is the one that it began with, so this wall is still shut.
@@ -66,6 +75,12 @@ pub fn open_dead_ends(
     spec before = passages
     passages.open(cell, other)
     proof opening_adds_one(layout, before, passages, cell, other)
+    prove if kept is some(solution) { has_no_new_way(solution, before, passages) } by {
+      if kept is some(solution) and shortcuts is some(known) {
+        opening_keeps_solution(known, solution, before, passages, cell, other)
+      }
+    }
+
     if edit shortcuts is some(known) { known.update(passages, cell, other) }
     opened += 1
   }
@@ -92,6 +107,14 @@ fn ways_out_of_dead_ends(passages: Passages, openable: [Pair]) -> List<List<Cell
   }
 
   ways_out
+}
+
+fn harmless_ways_out(shortcuts: Shortcuts?, cell: Cell, ways_out: [Cell]) -> List<Cell> {
+  claim every other in result {
+    ways_out.has(other) and if shortcuts is some(known) { not known.includes(cell, other) }
+  }
+
+  ways_out.filter(other => not (shortcuts is some(known) and known.has(cell, other)))
 }
 
 // Prefers another dead end, so that one loop removes both.

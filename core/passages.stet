@@ -14,6 +14,24 @@ pub spec fn Passages.joins(self, a: Int, b: Int) -> Bool {
   0 <= a < @exits.size and any other in @exits[a] { other == b }
 }
 
+// Whether all the passages from before are still open.
+pub spec fn Passages.includes(self, before: Passages) -> Bool {
+  @exits.size == before.exits.size and every a: Cell {
+    every b: Cell {
+      if before.joins(a, b) { @joins(a, b) }
+    }
+  }
+}
+
+// Whether these are the passages from before, and one between two cells.
+pub spec fn Passages.adds(self, before: Passages, a: Int, b: Int) -> Bool {
+  @exits.size == before.exits.size and every x: Cell {
+    every y: Cell {
+      @joins(x, y) == (before.joins(x, y) or (x == a and y == b) or (x == b and y == a))
+    }
+  }
+}
+
 pub fn Passages.closed(cell_count: Size) -> Passages {
   claim result.exits.size == cell_count
   claim every a: Cell {

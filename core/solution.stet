@@ -7,7 +7,7 @@ import ./routes { Trail, is_longest, is_route, is_shortest_route, is_walk, is_wi
 import ./survey { Survey, no_shorter_walk }
 import ./trees {
   depth_limits_distances, is_tree, measures_tree, route_size, second_survey_finds_longest,
-  second_survey_reaches_all, steps_apart, two_cells_are_farthest,
+  second_survey_reaches_all, shortest_route_exists, steps_apart, two_cells_are_farthest,
 }
 
 pub data Solution {
@@ -167,6 +167,52 @@ fn farthest_of(cells: [Cell], distances: [Int]) -> Cell {
   }
 
   farthest
+}
+
+// If more passages give no new way that's as short, the solution is still a shortest one.
+pub proof fn still_solves(solution: Solution, before: Passages, after: Passages, survey: Survey) {
+  require solves(solution, before), has_no_new_way(solution, before, after), after.includes(before)
+  require survey.describes(after), survey.goal == solution.exit
+  claim solves(solution, after)
+
+  prove is_walk(after, solution.route, solution.entrance, solution.exit)
+
+  no_shorter_walk(after, survey, solution.route, solution.entrance)
+  shortest_route_exists(survey, after, solution.entrance)
+  prove survey.distances[solution.entrance] + 1 >= solution.route.size
+  prove every other: Trail {
+    if is_walk(after, other.cells, solution.entrance, solution.exit) {
+      solution.route.size <= other.cells.size
+    }
+  } by {
+    no_shorter_walk(after, survey, other.cells, solution.entrance)
+  }
+}
+
+// More passages put no cell farther from another.
+pub proof fn still_far_apart(solution: Solution, before: Passages, after: Passages) {
+  require is_far_apart(solution, before), after.includes(before)
+  claim is_far_apart(solution, after)
+
+  steps = solution.route.size - 1
+  prove every from in 0..after.exits.size { is_within(after, from, solution.exit, steps) } by {
+    still_within(before, after, from, solution.exit, steps)
+  }
+
+  prove every from in 0..after.exits.size {
+    every to in 0..after.exits.size { is_within(after, from, to, 2 * steps) }
+  } by {
+    still_within(before, after, from, to, 2 * steps)
+  }
+}
+
+proof fn still_within(before: Passages, after: Passages, from: Int, to: Int, steps: Int) {
+  require is_within(before, from, to, steps), after.includes(before)
+  claim is_within(after, from, to, steps)
+
+  prove every walk: Trail {
+    if is_walk(before, walk.cells, from, to) { is_walk(after, walk.cells, from, to) }
+  }
 }
 
 pub fn count_wrong_turns(passages: Passages, survey: Survey, route: [Cell]) -> List<Int> {

@@ -16,7 +16,7 @@ pub spec fn is_tree(survey: Survey, passages: Passages) -> Bool {
     }
 }
 
-pub spec fn is_reached(survey: Survey, cell: Int) -> Bool {
+spec fn is_reached(survey: Survey, cell: Int) -> Bool {
   0 <= cell < survey.distances.size and survey.distances[cell] >= 0
 }
 
@@ -286,6 +286,19 @@ pub proof fn route_size(survey: Survey, passages: Passages, cells: [Int], from: 
 
   only_route(survey, passages, cells, from, to)
   tree_route_size(survey, from, to)
+}
+
+pub proof fn shortest_route_exists(survey: Survey, passages: Passages, from: Int) {
+  require survey.describes(passages), is_reached(survey, from)
+  claim any route: Trail {
+    is_route(passages, route.cells, from, survey.goal)
+      and route.cells.size == survey.distances[from] + 1
+  }
+
+  route = Trail { cells: tree_route(survey, from, survey.goal) }
+  tree_route_is_route(survey, passages, from, survey.goal)
+  tree_route_size(survey, from, survey.goal)
+  prove is_route(passages, route.cells, from, survey.goal)
 }
 
 // If one survey reaches every cell, so does any other of the same passages.
