@@ -48,6 +48,7 @@ pub fn open_dead_ends(
       }
     }
 
+    // No loop so far has spoiled the solution, and `shortcuts` knows about all of them.
     invariant if kept is some(solution) {
       has_no_new_way(solution, old passages, passages)
         and shortcuts is some(known)
@@ -59,7 +60,7 @@ pub fn open_dead_ends(
     if opened == max_loops or remaining <= leave { break }
     if not passages.is_dead_end(cell) { continue }
 
-    // Loops only bring cells nearer, so a wall that's a shortcut now always will be.
+    // Loops only bring cells nearer, so a dead end that has no choices now never will have.
     choices = harmless_ways_out(shortcuts, cell, ways_out[cell])
     if choices.is_empty() { continue }
 

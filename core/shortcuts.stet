@@ -101,17 +101,15 @@ fn shorten(edit distances: List<Int>, passages: Passages, a: Cell, b: Cell) {
   distances[far] = distances[near] + 1
   var queue: List<Cell> = [far], at = 0
   while at < queue.size {
-    // Only a cell that's waiting in the queue can have a neighbor that's too far.
     invariant distances.size == passages.exits.size and 0 <= at <= queue.size
-    invariant every c, d in distances { d <= (old distances)[c] }
+
+    // Only a cell that's waiting in the queue can have a neighbor that's too far.
     invariant every c in 0..distances.size {
       is_settled(distances, passages, c) or any i in at..queue.size { queue[i] == c }
     }
 
     cell = queue[at]
     for exit, other in passages.exits[cell] {
-      invariant distances.size == passages.exits.size and 0 <= at < queue.size
-      invariant every c, d in distances { d <= (old distances)[c] }
       invariant every i in 0..exit { distances[passages.exits[cell][i]] <= distances[cell] + 1 }
       invariant every c in 0..distances.size {
         c == cell
@@ -129,6 +127,7 @@ fn shorten(edit distances: List<Int>, passages: Passages, a: Cell, b: Cell) {
   }
 }
 
+// Whether none of a cell's neighbors is more than one step farther than it is.
 spec fn is_settled(distances: [Int], passages: Passages, cell: Int) -> Bool {
   0 <= cell < passages.exits.size
     and distances.size == passages.exits.size
@@ -148,7 +147,6 @@ proof fn walk_is_no_shorter(
 
   if cells.size > 1 {
     walk_is_no_shorter(distances, passages, cells[1..], cells[1], goal)
-    prove passages.joins(cells[1], from)
   }
 }
 
@@ -176,7 +174,6 @@ proof fn new_route_is_long(
   if cells.size > 1 {
     (next, rest) = (cells[1], cells[1..])
     new_route_is_long(shortcuts, solution, before, after, a, b, rest, next)
-    prove after.joins(from, next) and not rest.has(from)
     if is_walk(before, rest, next, solution.exit) {
       walk_is_no_shorter(shortcuts.to_exit, before, rest, next, solution.exit)
     }

@@ -129,11 +129,8 @@ pub fn suggest_among(doors: Doors, passages: Passages, survey: Survey) -> Soluti
   proof measures_tree(survey, second, passages)
   proof measures_tree(survey, to_entrance, passages)
   proof measures_tree(survey, to_exit, passages)
-  prove every cell in 0..passages.exits.size {
-    to_far_exit[cell]
-      == max(steps_apart(survey, cell, first.goal), steps_apart(survey, cell, second.goal))
-  }
 
+  // The exit is no nearer than those two, and no other pair can do better than they allow.
   prove solution.route.size > to_far_exit[entrance]
   prove every from in 0..passages.exits.size {
     every to in 0..passages.exits.size {
@@ -175,11 +172,8 @@ pub proof fn still_solves(solution: Solution, before: Passages, after: Passages,
   require survey.describes(after), survey.goal == solution.exit
   claim solves(solution, after)
 
-  prove is_walk(after, solution.route, solution.entrance, solution.exit)
-
   no_shorter_walk(after, survey, solution.route, solution.entrance)
   shortest_route_exists(survey, after, solution.entrance)
-  prove survey.distances[solution.entrance] + 1 >= solution.route.size
   prove every other: Trail {
     if is_walk(after, other.cells, solution.entrance, solution.exit) {
       solution.route.size <= other.cells.size
@@ -193,26 +187,6 @@ pub proof fn still_solves(solution: Solution, before: Passages, after: Passages,
 pub proof fn still_far_apart(solution: Solution, before: Passages, after: Passages) {
   require is_far_apart(solution, before), after.includes(before)
   claim is_far_apart(solution, after)
-
-  steps = solution.route.size - 1
-  prove every from in 0..after.exits.size { is_within(after, from, solution.exit, steps) } by {
-    still_within(before, after, from, solution.exit, steps)
-  }
-
-  prove every from in 0..after.exits.size {
-    every to in 0..after.exits.size { is_within(after, from, to, 2 * steps) }
-  } by {
-    still_within(before, after, from, to, 2 * steps)
-  }
-}
-
-proof fn still_within(before: Passages, after: Passages, from: Int, to: Int, steps: Int) {
-  require is_within(before, from, to, steps), after.includes(before)
-  claim is_within(after, from, to, steps)
-
-  prove every walk: Trail {
-    if is_walk(before, walk.cells, from, to) { is_walk(after, walk.cells, from, to) }
-  }
 }
 
 pub fn count_wrong_turns(passages: Passages, survey: Survey, route: [Cell]) -> List<Int> {

@@ -215,12 +215,6 @@ proof fn four_cells(survey: Survey, a: Int, b: Int, c: Int, d: Int) {
     (a_up, b_up) = (raised(survey, a, depth), raised(survey, b, depth))
     (c_up, d_up) = (raised(survey, c, depth), raised(survey, d, depth))
     four_cells(survey, a_up, b_up, c_up, d_up)
-    raising_nears(survey, a, b, depth)
-    raising_nears(survey, a, c, depth)
-    raising_nears(survey, a, d, depth)
-    raising_nears(survey, b, c, depth)
-    raising_nears(survey, b, d, depth)
-    raising_nears(survey, c, d, depth)
   }
 }
 
@@ -231,20 +225,6 @@ spec fn raised(survey: Survey, cell: Int, depth: Int) -> Int {
   } else {
     cell
   }
-}
-
-// Two different cells get one step nearer for each of them that's raised.
-proof fn raising_nears(survey: Survey, a: Int, b: Int, depth: Int) {
-  require is_reached(survey, a), is_reached(survey, b)
-  require depth > 0, depth >= survey.distances[a], depth >= survey.distances[b]
-  claim steps_apart(survey, a, b)
-    == if a == b {
-      0
-    } else {
-      steps_apart(survey, raised(survey, a, depth), raised(survey, b, depth))
-        + (if survey.distances[a] == depth { 1 } else { 0 })
-        + (if survey.distances[b] == depth { 1 } else { 0 })
-    }
 }
 
 // Among some cells, `first` is the deepest and `second` is the farthest from it. From anywhere, no
@@ -295,10 +275,8 @@ pub proof fn shortest_route_exists(survey: Survey, passages: Passages, from: Int
       and route.cells.size == survey.distances[from] + 1
   }
 
-  route = Trail { cells: tree_route(survey, from, survey.goal) }
   tree_route_is_route(survey, passages, from, survey.goal)
   tree_route_size(survey, from, survey.goal)
-  prove is_route(passages, route.cells, from, survey.goal)
 }
 
 // If one survey reaches every cell, so does any other of the same passages.
