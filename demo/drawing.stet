@@ -43,7 +43,8 @@ pub fn hexagonal(grid: Grid, maze: Maze) -> Html {
   picture(maze, walls, centers)
 }
 
-// `beside` has the column and row beyond each side of the cell, clockwise from the right.
+// `beside` has the column and row beyond each side of the cell, clockwise from the right. A door
+// is a gap in the first of its cell's sides that's on the outer wall.
 fn polygon_walls(
   grid: Grid,
   maze: Maze,
@@ -54,12 +55,15 @@ fn polygon_walls(
 ) -> Text {
   sides = F64(beside.size)
   radius = width / 2.0 / (tau / 2.0 / sides).cos()
-  var walls = ""
+  var walls = "", needs_gap = is_door(maze, cell)
   for side, (column, row) in beside {
     if 0 <= column < grid.columns and 0 <= row < grid.rows {
       // The lower of two cells draws the wall between them.
       other = grid.cell(column, row)
       if other < cell or maze.is_open(cell, other) { continue }
+    } else if needs_gap {
+      needs_gap = false
+      continue
     }
 
     from = center.toward((F64(side) - 0.5) / sides, radius)
@@ -73,7 +77,7 @@ fn polygon_walls(
 pub fn circular(circle: Circle, maze: Maze) -> Html {
   middle = Point { x: 50.0, y: 50.0 }
   depth = 50.0 / F64(circle.rings)
-  var walls = "M0,50A50,50 0 0 1 100,50A50,50 0 0 1 0,50", centers: List<Point> = [middle]
+  var walls = "", centers: List<Point> = [middle]
   for cell in 1..circle.layout.cell_count {
     (ring, slot) = circle.place(cell)
     slots = circle.ring_size(ring)
@@ -81,8 +85,11 @@ pub fn circular(circle: Circle, maze: Maze) -> Html {
     centers.push(middle.toward((from + to) / 2.0, radius + depth / 2.0))
 
     if not maze.is_open(cell, circle.cell(ring - 1, slot * circle.ring_size(ring - 1) / slots)) {
-      arc = "A{radius.to_fixed(2)},{radius.to_fixed(2)} 0 0 1"
-      walls.add("M{middle.toward(from, radius)}{arc} {middle.toward(to, radius)}")
+      walls.add(arc(middle, radius, from, to))
+    }
+
+    if ring == circle.rings - 1 and not is_door(maze, cell) {
+      walls.add(arc(middle, radius + depth, from, to))
     }
 
     if not maze.is_open(cell, circle.cell(ring, (slot + 1) % slots)) {
@@ -91,6 +98,15 @@ pub fn circular(circle: Circle, maze: Maze) -> Html {
   }
 
   picture(maze, walls, centers)
+}
+
+fn arc(center: Point, radius: F64, from: F64, to: F64) -> Text {
+  size = radius.to_fixed(2)
+  "M{center.toward(from, radius)}A{size},{size} 0 0 1 {center.toward(to, radius)}"
+}
+
+fn is_door(maze: Maze, cell: Cell) -> Bool {
+  cell == maze.solution.entrance or cell == maze.solution.exit
 }
 
 // The entrance is green, and the exit is red.

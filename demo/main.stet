@@ -1,9 +1,12 @@
-// Prints an SVG sheet of three solved mazes. Its one argument is a seed, which is 1 if left out.
+// Prints an SVG sheet of three solved mazes, with doors in their outer walls. Its one argument is a
+// seed, which is 1 if left out.
 
 import markup
-import mazes { Circle, Fixed, Grid, Maze, carve }
+import mazes { Cell, Circle, Doors, Fixed, Grid, Maze, carve }
 import random { Rng }
 import ./drawing
+
+fn doors_among(cells: [Cell]) -> Doors { Doors { entrances: cells, exits: cells } }
 
 // A square maze that's built around a straight corridor, with a wall along each side.
 fn corridor_maze(edit rng: Rng) -> Html {
@@ -16,20 +19,20 @@ fn corridor_maze(edit rng: Rng) -> Html {
     fixed.walls.push((cell, grid.cell(column, 9)))
   }
 
-  maze = carve(grid.layout, :backtracking, edit rng, fixed)
+  maze = carve(grid.layout, :backtracking, edit rng, fixed, doors_among(grid.rim()))
   captioned(drawing.square(grid, maze), "Backtracking, around a fixed corridor", maze)
 }
 
 fn honeycomb_maze(edit rng: Rng) -> Html {
   grid = Grid.hexagonal(15, 17)
-  var maze = carve(grid.layout, :merging, edit rng)
-  loops = maze.remove_dead_ends(edit rng, max_loops: 6)
+  var maze = carve(grid.layout, :merging, edit rng, doors: doors_among(grid.rim()))
+  loops = maze.remove_dead_ends(edit rng, max_loops: 6, keep_solution: true)
   captioned(drawing.hexagonal(grid, maze), "Merging regions, with {loops} loops", maze)
 }
 
 fn round_maze(edit rng: Rng) -> Html {
   circle = Circle.new(10)
-  maze = carve(circle.layout, :loop_erased_walk, edit rng)
+  maze = carve(circle.layout, :loop_erased_walk, edit rng, doors: doors_among(circle.rim()))
   captioned(drawing.circular(circle, maze), "Loop-erased walking", maze)
 }
 
