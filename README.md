@@ -1,12 +1,13 @@
 # mazes
 A Stet package that carves mazes through any set of adjoining cells. It keeps the walls and passages
-that you fix, can add loops, and suggests an entrance and an exit, with the solution and its wrong
-turns. It uses no ports, so you pass in the random numbers.
+that you fix, can add loops, and suggests an entrance and an exit among the cells that you allow,
+with the solution and its wrong turns. It uses no ports, so you pass in the random numbers. A seed
+need not give the same maze in later versions, so save the passages of a maze that you want to keep.
 
 Add it to your program with `stet add PATH/TO/mazes puzzles/mazes`.
 
 ```stet
-import puzzles/mazes { Fixed, Grid, carve }
+import puzzles/mazes { Doors, Fixed, Grid, carve }
 import random
 
 fn main() {
@@ -16,17 +17,21 @@ fn main() {
     passages: [(grid.cell(5, 4), grid.cell(6, 4))],
   }
 
+  // The way in is along the top, and the way out is anywhere on the outer wall.
+  doors = Doors { entrances: grid.top(), exits: grid.rim() }
+
   var rng = random.new(2027)
-  var maze = carve(grid.layout, :backtracking, edit rng, fixed)
+  var maze = carve(grid.layout, :backtracking, edit rng, fixed, doors)
   Console.print("from {grid.place(maze.solution.entrance)} to {grid.place(maze.solution.exit)}")
   Console.print("{maze.solution.steps()} steps, {maze.solution.difficulty()} wrong turns")
 
-  loops = maze.remove_dead_ends(edit rng, max_loops: 3)
+  loops = maze.remove_dead_ends(edit rng, max_loops: 3, keep_solution: true)
   Console.print("{loops} loops, {maze.passages().size} passages, {maze.dead_ends().size} dead ends")
 }
 ```
 
-demo/ draws a solved maze on each built-in layout: `stet run demo/main.stet -- 7 > mazes.svg`.
+demo/ draws a solved maze on each built-in layout, with gaps in the outer wall for its doors:
+`stet run demo/main.stet -- 7 > mazes.svg`.
 
 ## Layouts
 Cells are numbered from 0, and a border is a pair of cells that touch.
@@ -38,6 +43,10 @@ Cells are numbered from 0, and a border is a pair of cells that touch.
 | `Circle.new(rings).layout` | Rings, of which the first is the center cell. It has `cell(ring, slot)`, `place(cell)` and `ring_size(ring)`. |
 | `Layout.new(cell_count, pairs)` | Your own, by number. |
 | `Layout.of(cells, neighbors)` | Your own, of any type that can be a key. Each is numbered by its place in the list. A neighbor that isn't listed is beyond the edge. |
+
+`grid.rim()` and `circle.rim()` list the cells on the outer wall, once each and in ascending order.
+For a grid those are the first and last rows and columns, and it also has `top()`, `bottom()`,
+`left()` and `right()`. For a circle it's the outermost ring.
 
 ```stet
 import puzzles/mazes { Fixed, Layout, carve }
@@ -67,43 +76,67 @@ fn main() {
 | `:merging` | Many short dead ends. |
 
 `carve` fails with a `Refusal` if no maze can meet the request, and `refusal.cells()` gives the cells
-responsible. The cases are `unknown_cells`, `not_touching`, `wall_and_passage`, `passage_loop` and
-`cut_off`, which also has the walls that do the cutting. `fixed.check(layout)` asks without carving.
+responsible. The cases are `unknown_cells`, `not_touching`, `wall_and_passage`, `passage_loop`,
+`cut_off`, which also has the walls that do the cutting, and `no_entrance` and `no_exit`, for an
+empty list of doors. `fixed.check(layout, doors)` asks without carving, and `doors` is optional.
+
+`Doors { entrances, exits }` lists the cells that may be the entrance and the exit, on any layout. A
+list that you leave out allows every cell. The lists may overlap, and order and repeats don't matter.
+You get the allowed pair that's farthest apart through the maze. Of equal pairs, that's the one with
+the lowest entrance, and then the lowest exit. Doors don't change the passages.
 
 | Of a maze | What it gives |
 |-|-|
 | `passages()`, `walls()` | The borders that are open, and those that are shut. |
 | `is_open(a, b)`, `neighbors(cell)`, `dead_ends()` | Where you can go. |
 | `solution` | The suggested `entrance` and `exit`, the `route`, the `wrong_turns` at each of its cells, and their total, `difficulty()`. |
-| `solve_between(entrance, exit)` | The same for ends that you choose, such as doors in the outer wall. |
-| `remove_dead_ends(edit rng, max_loops, leave)` | Adds loops until it has added `max_loops`, or at most `leave` dead ends remain. With neither, it removes all that it can. If it adds any, it then suggests the entrance and exit afresh. |
+| `solve_between(entrance, exit)` | The same for any two cells that you choose. |
+| `remove_dead_ends(edit rng, max_loops, leave, keep_solution)` | Adds loops until it has added `max_loops`, or at most `leave` dead ends remain. With neither, it removes all that it can. |
+
+A loop can be a shortcut, so here's what becomes of the solution when one is added. Its wrong turns
+are always counted afresh.
+
+| You asked for | The entrance and exit | The route |
+|-|-|-|
+| `keep_solution: true`, with or without doors | Stay. | Stays. No wall is opened that would give a new way that's as short or shorter, so some dead ends may be left. |
+| Either list of doors | Stay. | Is a shortest way between them, which may be much shorter than before. |
+| Neither | Are suggested afresh. | Is a shortest way between them. |
 
 A million cells take about half a second to a second, and up to 400 MB. Loop-erased walking is slow
 where a long, narrow way has forks all along it: a strip of 2 by 50,000 cells takes about 20
 seconds, and twice the length takes four times as long. It's also slow between large rooms that
 several long corridors join. Use another style for those.
 
+Doors add about a third to the time of carving. Removing all dead ends while keeping the solution
+takes about 0.1 seconds on 300 by 300 squares, and 2 to 10 on a million. It's slower where a long,
+narrow part lies beyond a door: 100,000 by 3 squares, with the exit halfway along, take up to 15.
+
 ## What's proved
 For every layout, style and run of random numbers, in any maze that the package returns:
 - Fixed walls are shut, fixed passages are open, and passages only join cells that touch in the
   layout, before and after loops are added.
 - A solution leads from its entrance to its exit through open passages, and no way is shorter.
-- Before loops are added, no two cells are farther apart than the suggested entrance and exit.
-- With or without loops, every cell leads to the suggested exit, and none is farther from it than
-  the entrance. No two cells are more than twice as far apart as those two.
+- The suggested entrance and exit are cells that you allowed, and before loops are added no allowed
+  pair is farther apart. With no doors, that's any two cells.
+- With doors, they're the lowest of equal pairs, and loops never move them.
+- With no doors, and with or without loops, every cell leads to the suggested exit, and none is
+  farther from it than the entrance. No two cells are more than twice as far apart as those two.
+- Loops that keep the solution leave its entrance, exit and route as they were. Any route between
+  those ends that's as short or shorter was there before the call.
 - Adding loops shuts no passage. The number that `remove_dead_ends` returns is the number of
   passages that it opened, and is at most `max_loops`.
 - `passages()` lists each passage once, and there are `cell_count - 1 + loop_count` of them.
 
 Whenever `carve` or `fixed.check` refuses a request:
 - No loopless maze could meet it. A wall is a border that's shut, so no maze has one between cells
-  that don't touch.
+  that don't touch. Nor can any maze offer a door at a cell that it doesn't have.
 - The reason is true, and names one of these:
-  - all of the unknown cells
+  - all of the unknown cells, including doors
   - all of the pairs that don't touch
   - all of the borders that are fixed both ways
   - one loop of fixed passages
-  - all of the cells that are cut off from a largest part, and all of the fixed walls between parts.
+  - all of the cells that are cut off from a largest part, and all of the fixed walls between parts
+  - a list of doors that's empty.
 - `refusal.cells()` gives just the cells that the reason names. Where cells are cut off, it has
   none from the largest part.
 - None of the random numbers were used.
@@ -129,5 +162,8 @@ It's proved that a maze which passes that check has the rule.
   walking is tried on more, with corridors and with rooms that have one way in.
 - That carving is quick along corridors, and around the walls of an earlier maze.
 - That loops are added at all, that they're at dead ends which are chosen evenly, and that they stop
-  at `leave`.
-- `steps()`, the counts of wrong turns, `dead_ends()`, the built-in layouts and `Layout.of`.
+  at `leave`. While the solution is kept, that a dead end only stays if each of its walls is fixed or
+  would spoil the solution.
+- That doors don't change the passages, and the time that doors and keeping the solution take.
+- `steps()`, the counts of wrong turns, `dead_ends()`, the built-in layouts and their rims, and
+  `Layout.of`.
