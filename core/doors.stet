@@ -5,7 +5,12 @@ import ./layout { Cell, Layout }
 // A list that's left out allows every cell. Order and repeats don't matter.
 pub data Doors { entrances: List<Cell>? = none, exits: List<Cell>? = none }
 
-pub fn Doors.are_given(self) -> Bool { @entrances is not none or @exits is not none }
+// A list counts even if it allows every cell.
+pub fn Doors.are_given(self) -> Bool {
+  claim result == (self != Doors {})
+
+  @entrances is not none or @exits is not none
+}
 
 pub spec fn Doors.allow(self, entrance: Int, exit: Int) -> Bool {
   (if @entrances is some(entrances) { entrances.has(entrance) })
