@@ -1,14 +1,15 @@
 # Notes
 
 ## Open questions about the spec
-- **Could a maze meet a request that lists an unknown cell as a door, beside cells that exist?** It
-  could use one of the others, so you might say that it does. Here no maze can offer a cell that it
-  doesn't have, and the request is refused, as the owner asked. Rule 4 depends on this reading.
+- **What should a room do with a fixed wall between two of its cells?** The owner asked that all the
+  walls between a room's cells be opened, but rule 2 says that a fixed wall stays shut. Here rule 2
+  wins: that wall stays, it isn't among those that I'm told were opened, and the rest of the room is
+  opened. The room could be refused instead, or rule 2 could make an exception for rooms.
 
 ## Rules that must always hold
 1. Before loops are added, exactly one route joins any two cells.
-2. A wall that I fixed stays shut and a passage that I fixed stays open, whatever doors and loops I
-   ask for.
+2. A wall that I fixed stays shut and a passage that I fixed stays open, whatever doors, loops and
+   rooms I ask for.
 3. A passage only joins cells that touch.
 4. My request is refused only if no maze could meet it, and I'm told which cells are responsible.
 5. The entrance and exit are cells that I allowed, and before loops are added no allowed pair is
@@ -17,6 +18,9 @@
 7. Adding loops never shuts a passage, and never adds more loops than I allowed.
 8. Loops that keep the solution leave it as it was, and never make another way from the entrance to
    the exit that's as short or shorter.
+9. A room shuts no passage, and changes no border unless both of its cells are in the room.
+10. The walls that I'm told a room opened are exactly the new passages, and the count of loops rises
+    by that many.
 
 ## Other rules
 - A layout has from 1 to 2^30 cells, and at most 2^30 borders. One cell is a maze, with a solution of
@@ -27,6 +31,8 @@
 - A layout that's in several parts is refused when it's carved, even with nothing fixed.
 - Fixed passages that form a loop are refused, even if I meant to add loops later.
 - A refusal gives one kind of reason. It names every case of that kind, but only one loop.
+- A list of doors or a room that has an unknown cell is refused, even if its other cells exist. No
+  maze can offer a cell that it doesn't have, so that's within rule 4.
 - Unknown doors are named together with the unknown cells of fixed walls and passages.
 - An empty list of doors is refused only if there's no other reason, and that names no cells. If both
   lists are empty, the reason is the entrance's.
@@ -46,6 +52,8 @@
   as short as the solution or shorter. All loops so far count, including those of earlier calls.
 - Keeping the solution is asked for one call at a time. If an earlier call made another way that's
   just as short, that way stays, and so does the solution.
+- Each wall that a room opens is a loop, so a room may be a shortcut, even past a solution that
+  earlier loops kept. Its loops don't count toward a later `max_loops`.
 - Once a maze with no doors has loops, no cell is farther from the exit than the entrance is. Another
   two cells may be farther apart, but no more than twice as far.
 - A wrong turn is a passage that brings you no nearer to the exit, so one that begins another route,
