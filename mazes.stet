@@ -15,11 +15,11 @@ import ./core/reasons { explains }
 import ./core/routes { is_longest, is_perfect }
 import ./core/shapes
 import ./core/solution as solving {
-  count_wrong_turns, has_no_new_way, is_best_pair, is_far_apart, solve, solves, still_far_apart,
-  still_solves, suggest, suggest_among,
+  count_wrong_turns, has_no_new_way, is_best_pair, is_far_apart, solve, solve_again, solves,
+  still_far_apart, still_solves, suggest, suggest_among,
 }
 import ./core/styles
-import ./core/survey { Survey, still_reached }
+import ./core/survey { Survey }
 import ./core/trees { tree_is_perfect }
 
 pub type Cell = layouts.Cell
@@ -152,22 +152,16 @@ pub fn Maze.remove_dead_ends(
   added = open_dead_ends(edit @open, @layout, @fixed, max_loops, leave, kept, edit rng)
   if added > 0 {
     @loop_count += added
-    survey = Survey.of(@open, @solution.exit)
+    prove if not @doors.are_given() { is_far_apart(@solution, @open) } by {
+      still_far_apart(@solution, (old self).open, @open)
+    }
+
     if keep_solution {
+      survey = Survey.of(@open, @solution.exit)
       proof still_solves(@solution, (old self).open, @open, survey)
-      prove if not @doors.are_given() { is_far_apart(@solution, @open) } by {
-        still_far_apart(@solution, (old self).open, @open)
-      }
-
       @solution.wrong_turns = count_wrong_turns(@open, survey, @solution.route)
-    } else if @doors.are_given() {
-      @solution = solve(@open, survey, @solution.entrance)
     } else {
-      prove every cell in 0..@layout.cell_count { survey.distances[cell] >= 0 } by {
-        still_reached((old self).open, @open, survey, cell, @solution.route.size - 1)
-      }
-
-      @solution = suggest(@open, survey)
+      @solution = solve_again(@solution, @doors, @open)
     }
   }
 

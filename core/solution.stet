@@ -4,7 +4,7 @@ import ./doors { Doors }
 import ./layout { Cell }
 import ./passages { Passages }
 import ./routes { Trail, is_longest, is_route, is_shortest_route, is_walk, is_within }
-import ./survey { Survey, no_shorter_walk }
+import ./survey { Survey, is_surveyed, no_shorter_walk }
 import ./trees {
   depth_limits_distances, is_tree, measures_tree, route_size, second_survey_finds_longest,
   second_survey_reaches_all, shortest_route_exists, steps_apart, two_cells_are_farthest,
@@ -164,6 +164,27 @@ fn farthest_of(cells: [Cell], distances: [Int]) -> Cell {
   }
 
   farthest
+}
+
+// Returns the solution that takes an earlier one's place once loops have been added. Doors stay
+// where they are, and with no doors the ends are suggested afresh.
+pub fn solve_again(earlier: Solution, doors: Doors, passages: Passages) -> Solution {
+  proved require doors.are_given() or is_far_apart(earlier, passages)
+  claim solves(result, passages)
+  claim if doors.are_given() {
+    result.entrance == earlier.entrance and result.exit == earlier.exit
+  } else {
+    is_far_apart(result, passages)
+  }
+
+  survey = Survey.of(passages, earlier.exit)
+  if doors.are_given() { return solve(passages, survey, earlier.entrance) }
+
+  prove every cell in 0..passages.exits.size { survey.distances[cell] >= 0 } by {
+    is_surveyed(passages, survey, cell, earlier.route.size - 1)
+  }
+
+  suggest(passages, survey)
 }
 
 // If more passages give no new way that's as short, the solution is still a shortest one.

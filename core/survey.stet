@@ -155,27 +155,14 @@ pub proof fn no_shorter_walk(passages: Passages, survey: Survey, cells: [Int], f
   if cells.size > 1 { no_shorter_walk(passages, survey, cells[1..], cells[1]) }
 }
 
-// A cell that led to the goal still does once more passages are open.
-pub proof fn still_reached(
-  before: Passages,
-  after: Passages,
-  survey: Survey,
-  from: Int,
-  steps: Int,
-) {
-  require survey.describes(after), is_within(before, from, survey.goal, steps)
-  require after.exits.size == before.exits.size
-  require every a: Cell {
-    every b: Cell {
-      if before.joins(a, b) { after.joins(a, b) }
-    }
-  }
-
+// A survey reaches any cell that leads to its goal.
+pub proof fn is_surveyed(passages: Passages, survey: Survey, from: Int, steps: Int) {
+  require survey.describes(passages), is_within(passages, from, survey.goal, steps)
   claim survey.distances[from] >= 0
 
   prove every walk: Trail {
-    if is_walk(before, walk.cells, from, survey.goal) { survey.distances[from] >= 0 }
+    if is_walk(passages, walk.cells, from, survey.goal) { survey.distances[from] >= 0 }
   } by {
-    no_shorter_walk(after, survey, walk.cells, from)
+    no_shorter_walk(passages, survey, walk.cells, from)
   }
 }
