@@ -1,36 +1,7 @@
-import mazes { Doors, Fixed, Grid, Layout, Maze, Pair, Solution, Style, carve }
+import mazes { Doors, Fixed, Grid, Layout, Pair, Solution, Style, carve }
 import random { Rng }
 import ./model { Request, check_solution, draw_doors }
-
-fn along(cells: [Int]) -> List<Pair> {
-  List.filled_by(cells.size - 1, at => (cells[at], cells[at + 1]))
-}
-
-// 0 - 1 - 2
-//         |
-// 3 - 4   5
-// |       |
-// 6 - 7 - 8
-fn spiral(doors: Doors, style: Style, edit rng: Rng) -> Maze {
-  passages = along([0, 1, 2, 5, 8, 7, 6, 3, 4])
-  carve(Grid.square(3, 3).layout, style, edit rng, Fixed { passages }, doors)
-}
-
-// 0 - 1 - 2
-// |   |   |
-// 3   4   5
-// |   |   |
-// 6   7   8
-fn comb(doors: Doors, style: Style, edit rng: Rng) -> Maze {
-  passages = along([6, 3, 0, 1, 2, 5, 8]) + along([1, 4, 7])
-  carve(Grid.square(3, 3).layout, style, edit rng, Fixed { passages }, doors)
-}
-
-fn on_rim(grid: Grid) -> Doors { Doors { entrances: grid.rim(), exits: grid.rim() } }
-
-fn ends_and_steps(maze: Maze) -> (Int, Int, Int) {
-  (maze.solution.entrance, maze.solution.exit, maze.solution.steps())
-}
+import ./samples { along, comb, ends_and_steps, on_rim, spiral }
 
 test "the entrance and exit are the allowed pair that's farthest apart" {
   var rng = random.new(each(0..3))

@@ -1,0 +1,34 @@
+// Small mazes whose passages are all fixed, and helpers for the tests that use them.
+
+import mazes { Doors, Fixed, Grid, Maze, Pair, Style, carve }
+import random { Rng }
+
+pub fn along(cells: [Int]) -> List<Pair> {
+  List.filled_by(cells.size - 1, at => (cells[at], cells[at + 1]))
+}
+
+// 0 - 1 - 2
+//         |
+// 3 - 4   5
+// |       |
+// 6 - 7 - 8
+pub fn spiral(doors: Doors, style: Style, edit rng: Rng) -> Maze {
+  passages = along([0, 1, 2, 5, 8, 7, 6, 3, 4])
+  carve(Grid.square(3, 3).layout, style, edit rng, Fixed { passages }, doors)
+}
+
+// 0 - 1 - 2
+// |   |   |
+// 3   4   5
+// |   |   |
+// 6   7   8
+pub fn comb(doors: Doors, style: Style, edit rng: Rng) -> Maze {
+  passages = along([6, 3, 0, 1, 2, 5, 8]) + along([1, 4, 7])
+  carve(Grid.square(3, 3).layout, style, edit rng, Fixed { passages }, doors)
+}
+
+pub fn on_rim(grid: Grid) -> Doors { Doors { entrances: grid.rim(), exits: grid.rim() } }
+
+pub fn ends_and_steps(maze: Maze) -> (Int, Int, Int) {
+  (maze.solution.entrance, maze.solution.exit, maze.solution.steps())
+}
