@@ -6,12 +6,13 @@ import random { Rng }
 import ./core/carving { carve_passages }
 import ./core/counting { count_open, count_tree }
 import ./core/doors as door_lists
-import ./core/fixed as fixing
+import ./core/fixed as fixing { unknown_among }
 import ./core/impossible { is_impossible, meets }
 import ./core/layout as layouts { is_ascending, lists }
 import ./core/loops { open_dead_ends }
 import ./core/passages { Passages }
 import ./core/reasons { explains }
+import ./core/rooms { open_walls_among }
 import ./core/routes { is_longest, is_perfect }
 import ./core/shapes
 import ./core/solution as solving {
@@ -166,6 +167,24 @@ pub fn Maze.remove_dead_ends(
   }
 
   added
+}
+
+// Opens the walls between any two of these cells, and returns those walls in ascending order. Each
+// adds one loop. A fixed wall stays shut, even inside a room. The cells may be in any order, with
+// repeats, and needn't be in one piece. If any are unknown, it fails and changes nothing.
+//
+// If it opens any walls, the solution follows as it does when `remove_dead_ends` doesn't keep it.
+pub fn Maze.open_room(edit self, cells: [Cell]) -> List<Pair> fails Refusal {
+  unknown = unknown_among(@layout, cells)
+  if not unknown.is_empty() { fail :unknown_cells(unknown) }
+
+  opened = open_walls_among(edit @open, @layout, @fixed, cells)
+  if not opened.is_empty() {
+    @loop_count += opened.size
+    @solution = solve_again(@solution, @doors, @open)
+  }
+
+  opened
 }
 
 // Whether a passage joins two cells. None leads to a cell that the layout doesn't have.

@@ -16,7 +16,7 @@ pub data Fixed { walls: List<Pair> = [], passages: List<Pair> = [] }
 // Why no maze can meet a request. If there are several reasons, this is the first that's listed
 // here. Apart from a loop, each list is in ascending order and has no repeats.
 pub type Refusal =
-  // A wall, a passage or a list of doors names these cells, which the layout doesn't have.
+  // A wall, a passage, a list of doors or a room names these cells, which the layout doesn't have.
   | unknown_cells(List<Cell>)
   // A wall or a passage is fixed between these cells, which don't touch.
   | not_touching(List<Pair>)
@@ -142,8 +142,12 @@ fn find_unknown(layout: Layout, walls: [Pair], passages: [Pair], doors: Doors) -
         and not layout.has(cell))
   }
 
-  named = cells_of(walls) + cells_of(passages) + doors.listed()
-  distinct(named.filter(cell => not layout.has(cell)))
+  unknown_among(layout, cells_of(walls) + cells_of(passages) + doors.listed())
+}
+
+// Returns the cells that the layout doesn't have, once each and in ascending order.
+pub fn unknown_among(layout: Layout, cells: [Cell]) -> List<Cell> {
+  distinct(cells.filter(cell => not layout.has(cell)))
 }
 
 fn find_apart(layout: Layout, walls: [Pair], passages: [Pair]) -> List<Pair> {
