@@ -5,10 +5,10 @@ import ./model {
 }
 import ./odds { Odds, Tally, fits }
 
-type Few = Int where 0 <= it <= 4
-data Round { max_loops: Few, leave: Few, keep_solution: Bool }
+pub type Few = Int where 0 <= it <= 4
+pub data Round { max_loops: Few, leave: Few, keep_solution: Bool }
 
-fn remove_and_check(request: Request, edit maze: Maze, round: Round, edit rng: Rng) {
+pub fn remove_and_check(request: Request, edit maze: Maze, round: Round, edit rng: Rng) {
   before = copy maze
   added = maze.remove_dead_ends(edit rng, round.max_loops, round.leave, round.keep_solution)
   passages = maze.passages()

@@ -95,6 +95,19 @@ pub fn Request.free_borders(self) -> List<Pair> {
   @touching.filter(((a, b)) => not joins(@fixed.walls, a, b))
 }
 
+// Returns the walls that a room should open, in ascending order.
+pub fn Request.walls_in_room(self, passages: [Pair], room: [Int]) -> List<Pair> {
+  var walls = List<Pair>()
+  for a in 0..@cell_count {
+    for b in a + 1..@cell_count {
+      if not room.has(a) or not room.has(b) or not joins(@touching, a, b) { continue }
+      if not joins(passages, a, b) and not joins(@fixed.walls, a, b) { walls.push((a, b)) }
+    }
+  }
+
+  walls
+}
+
 pub fn joins(pairs: [Pair], a: Int, b: Int) -> Bool { pairs.has((a, b)) or pairs.has((b, a)) }
 
 // Returns every way from one cell to another that visits no cell twice.

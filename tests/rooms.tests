@@ -1,5 +1,7 @@
-import mazes { Circle, Doors, Fixed, Grid, Solution, Style, carve }
+import mazes { Circle, Doors, Fixed, Grid, Maze, Solution, Style, carve }
 import random
+import ./loops { Round, remove_and_check }
+import ./model { Request, Sketch, check_solution, dead_ends, distance, draw_doors }
 import ./samples { comb, ends_and_steps, on_rim, spiral }
 
 test "a room opens the walls between its cells, and the solution goes through it" {
@@ -75,4 +77,69 @@ test "a fixed wall stays shut inside a room, and the rest of the room is opened"
   others = maze.walls().filter(wall => wall != (4, 5))
   expect maze.open_room([0, 1, 2, 3, 4, 5, 6, 7, 8]) == others
   expect maze.walls() == [(4, 5)] and maze.loop_count == 3
+}
+
+fn open_and_check(request: Request, edit maze: Maze, room: [Int]) {
+  before = copy maze
+  opened = maze.open_room(room)
+  passages = maze.passages()
+
+  expect opened == request.walls_in_room(before.passages(), room)
+  expect passages == (before.passages() + opened).sorted() and request.is_respected_by(passages)
+  expect maze.loop_count == before.loop_count + opened.size
+  expect maze.dead_ends() == dead_ends(passages, request.cell_count)
+
+  check_solution(passages, request.cell_count, maze.solution)
+  if opened.is_empty() { expect maze.solution == before.solution }
+  if request.has_doors() {
+    expect maze.solution.entrance == before.solution.entrance
+    expect maze.solution.exit == before.solution.exit
+  } else {
+    for cell in 0..request.cell_count {
+      expect distance(passages, cell, maze.solution.exit) <= maze.solution.steps()
+    }
+  }
+}
+
+test "rooms open what a search of all pairs finds, before and after other loops" (
+  sketch: Sketch,
+  style: Style,
+  rounds: [Round; 3],
+) {
+  var rng = random.new(sketch.seed)
+  request = Request { ..sketch.request(), doors: draw_doors(sketch.cell_count, edit rng) }
+  layout = request.layout()
+  var maze = carve(layout, style, edit rng, request.fixed, request.doors) catch _ { return }
+  for round in rounds {
+    room = List.filled_by(rng.below(2 * request.cell_count), _ => rng.below(request.cell_count))
+    open_and_check(request, edit maze, room)
+    remove_and_check(request, edit maze, round, edit rng)
+  }
+}
+
+test "a wall that's opened by hand gives the same solution as one that's opened at a dead end" {
+  grid = each(Grid.square(7, 6), Grid.hexagonal(6, 6))
+  doors = each(Doors {}, on_rim(grid))
+  var rng = random.new(each(0..5))
+  var maze = carve(grid.layout, each(Style.all), edit rng, doors: doors)
+  var by_hand = copy maze
+  while maze.remove_dead_ends(edit rng, max_loops: 1) == 1 {
+    [(a, b)] = by_hand.walls().filter(((x, y)) => maze.is_open(x, y)) else panic("not one wall")
+    expect by_hand.open_room([b, a]) == [(a, b)]
+    expect by_hand.solution == maze.solution and by_hand.loop_count == maze.loop_count
+  }
+
+  expect by_hand.loop_count > 0
+}
+
+test "the order of a room's cells doesn't change the maze" {
+  grid = Grid.square(6, 6)
+  doors = each(Doors {}, on_rim(grid))
+  var rng = random.new(each(0..10))
+  var maze = carve(grid.layout, each(Style.all), edit rng, doors: doors)
+  var same = copy maze
+  room = List.filled_by(24, at => at + 6)
+  var mixed = room + room
+  rng.shuffle(edit mixed)
+  expect maze.open_room(room) == same.open_room(mixed) and maze.solution == same.solution
 }
