@@ -175,12 +175,64 @@ pub fn Maze.remove_dead_ends(
 //
 // If it opens any walls, the solution follows as it does when `remove_dead_ends` doesn't keep it.
 pub fn Maze.open_room(edit self, cells: [Cell]) -> List<Pair> fails Refusal {
+  claim @layout == old @layout and @fixed == old @fixed and @doors == old @doors
+  claim if @doors.are_given() {
+    @solution.entrance == old @solution.entrance and @solution.exit == old @solution.exit
+  }
+
+  // It's refused just if it has unknown cells, and it names all of those.
+  claim fails == cells.any(cell => not @layout.has(cell))
+  claim if fails refusal {
+    refusal is :unknown_cells(named) and every cell: Cell {
+      named.has(cell) == (cells.has(cell) and not @layout.has(cell))
+    }
+  }
+
+  claim if fails or result.is_empty() { identical(self, old self) }
+
+  // No passage is shut, and a border only changes if both of its cells are in the room.
+  claim every a: Cell {
+    every b: Cell {
+      if (old self).open.joins(a, b) {
+        @open.joins(a, b)
+      } else if @open.joins(a, b) {
+        cells.has(a) and cells.has(b)
+      }
+    }
+  }
+
+  // The only walls that are left inside the room are fixed ones.
+  claim if succeeds {
+    every (a, b) in @layout.borders {
+      if cells.has(a) and cells.has(b) { @open.joins(a, b) or lists(@fixed.walls, a, b) }
+    }
+  }
+
+  // It returns just the new passages, once each, and each of them is a loop.
+  claim if succeeds {
+    @loop_count == old @loop_count + result.size
+      and is_ascending(result)
+      and every (a, b) in result { a < b }
+  }
+
+  claim if succeeds {
+    every a: Cell {
+      every b: Cell {
+        lists(result, a, b) == (@open.joins(a, b) and not (old self).open.joins(a, b))
+      }
+    }
+  }
+
   unknown = unknown_among(@layout, cells)
   if not unknown.is_empty() { fail :unknown_cells(unknown) }
 
   opened = open_walls_among(edit @open, @layout, @fixed, cells)
   if not opened.is_empty() {
     @loop_count += opened.size
+    prove if not @doors.are_given() { is_far_apart(@solution, @open) } by {
+      still_far_apart(@solution, (old self).open, @open)
+    }
+
     @solution = solve_again(@solution, @doors, @open)
   }
 

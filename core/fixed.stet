@@ -82,7 +82,7 @@ pub spec fn Fixed.allows(self, layout: Layout, a: Int, b: Int) -> Bool {
 
 // Returns the borders that aren't fixed walls.
 pub fn Fixed.openable(self, layout: Layout) -> List<Pair> {
-  claim every (a, b) in result { @allows(layout, a, b) }
+  claim is_ascending(result) and every (a, b) in result { a < b and @allows(layout, a, b) }
   claim every (a, b) in layout.borders { result.has((a, b)) or lists(@walls, a, b) }
 
   walls = Set.of(@walls.map(((a, b)) => ordered(a, b)))
@@ -147,6 +147,10 @@ fn find_unknown(layout: Layout, walls: [Pair], passages: [Pair], doors: Doors) -
 
 // Returns the cells that the layout doesn't have, once each and in ascending order.
 pub fn unknown_among(layout: Layout, cells: [Cell]) -> List<Cell> {
+  claim every cell: Cell {
+    result.has(cell) == (cells.has(cell) and not layout.has(cell))
+  }
+
   distinct(cells.filter(cell => not layout.has(cell)))
 }
 
