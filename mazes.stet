@@ -153,6 +153,8 @@ pub fn Maze.remove_dead_ends(
   added = open_dead_ends(edit @open, @layout, @fixed, max_loops, leave, kept, edit rng)
   if added > 0 {
     @loop_count += added
+
+    // No passage was shut, so every cell is still within reach of the old exit.
     prove if not @doors.are_given() { is_far_apart(@solution, @open) } by {
       still_far_apart(@solution, (old self).open, @open)
     }
@@ -229,6 +231,8 @@ pub fn Maze.open_room(edit self, cells: [Cell]) -> List<Pair> fails Refusal {
   opened = open_walls_among(edit @open, @layout, @fixed, cells)
   if not opened.is_empty() {
     @loop_count += opened.size
+
+    // No passage was shut, so every cell is still within reach of the old exit.
     prove if not @doors.are_given() { is_far_apart(@solution, @open) } by {
       still_far_apart(@solution, (old self).open, @open)
     }
