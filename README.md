@@ -1,8 +1,9 @@
 # mazes
 A Stet package that carves mazes through any set of adjoining cells. It keeps the walls and passages
-that you fix, can add loops, and suggests an entrance and an exit among the cells that you allow,
-with the solution and its wrong turns. It uses no ports, so you pass in the random numbers. A seed
-need not give the same maze in later versions, so save the passages of a maze that you want to keep.
+that you fix, can add loops and open rooms, and suggests an entrance and an exit among the cells
+that you allow, with the solution and its wrong turns. It uses no ports, so you pass in the random
+numbers. A seed need not give the same maze in later versions, so save the passages of a maze that
+you want to keep.
 
 Add it to your program with `stet add PATH/TO/mazes puzzles/mazes`.
 
@@ -92,6 +93,7 @@ the lowest entrance, and then the lowest exit. Doors don't change the passages.
 | `solution` | The suggested `entrance` and `exit`, the `route`, the `wrong_turns` at each of its cells, and their total, `difficulty()`. |
 | `solve_between(entrance, exit)` | The same for any two cells that you choose. |
 | `remove_dead_ends(edit rng, max_loops, leave, keep_solution)` | Adds loops until it has added `max_loops`, or at most `leave` dead ends remain. With neither, it removes all that it can. |
+| `open_room(cells)` | Opens the walls between those cells, and returns them. See [Rooms](#rooms). |
 
 A loop can be a shortcut, so here's what becomes of the solution when one is added. Its wrong turns
 are always counted afresh.
@@ -111,10 +113,50 @@ Doors add about a third to the time of carving. Removing all dead ends while kee
 takes about 0.1 seconds on 300 by 300 squares, and 2 to 10 on a million. It's slower where a long,
 narrow part lies beyond a door: 100,000 by 3 squares, with the exit halfway along, take up to 15.
 
+## Rooms
+`maze.open_room(cells)` makes a clearing for a picture, a title or a treasure, on any layout.
+
+```stet
+import puzzles/mazes { Doors, Fixed, Grid, carve }
+import random
+
+fn main() {
+  // 0 - 1 - 2          0 - 1 - 2
+  //         |                  |
+  // 3 - 4   5    =>    3 - 4 - 5
+  // |       |          |   |   |
+  // 6 - 7 - 8          6 - 7 - 8
+  grid = Grid.square(3, 3)
+  spiral = Fixed { passages: [(0, 1), (1, 2), (2, 5), (5, 8), (8, 7), (7, 6), (6, 3), (3, 4)] }
+  var rng = random.new(1)
+  var maze = carve(grid.layout, :merging, edit rng, spiral, Doors { entrances: [0], exits: [3] })
+
+  // The room is the four cells at the bottom right.
+  opened = maze.open_room([grid.cell(1, 1), grid.cell(2, 1), grid.cell(1, 2), grid.cell(2, 2)])
+  Console.print("{opened}")  // [(4, 5), (4, 7)]
+  Console.print("{maze.solution.route}")  // [0, 1, 2, 5, 4, 3]
+}
+```
+
+- The walls between any two of the cells that touch are opened, but **a wall that you fixed stays
+  shut**. Order and repeats don't matter, and the cells needn't be in one piece. Two cells open one
+  wall, so you can touch up a maze by hand.
+- You get the walls that were opened, once each, with the lower cell first and in ascending order.
+  Each adds one to `loop_count`.
+- The solution follows as in the last two rows of the table above. If there's nothing to open, the
+  maze stays exactly as it was.
+- A room with cells that don't exist fails with the `Refusal` `unknown_cells`, which names them all,
+  and the maze stays as it was.
+- It takes no random numbers. You may open several rooms, and remove dead ends before or after.
+
+A room of a million cells takes less than half a second. Each call looks over the whole maze,
+however small the room is.
+
 ## What's proved
 For every layout, style and run of random numbers, in any maze that the package returns:
 - Fixed walls are shut, fixed passages are open, and passages only join cells that touch in the
-  layout, before and after loops are added.
+  layout, before and after loops are added. Here and below, the walls that a room opens are loops
+  too.
 - A solution leads from its entrance to its exit through open passages, and no way is shorter.
 - The suggested entrance and exit are cells that you allowed, and before loops are added no allowed
   pair is farther apart. With no doors, that's any two cells.
@@ -125,6 +167,12 @@ For every layout, style and run of random numbers, in any maze that the package 
   those ends that's as short or shorter was there before the call.
 - Adding loops shuts no passage. The number that `remove_dead_ends` returns is the number of
   passages that it opened, and is at most `max_loops`.
+- A room shuts no passage, and changes no border unless both of its cells are in the room. The only
+  walls that it leaves between its cells are fixed ones.
+- `open_room` returns just the new passages, once each, lower cell first and in ascending order, and
+  `loop_count` rises by that many.
+- A room is refused just if it has unknown cells, and the refusal names all of those and no others.
+  If it's refused or opens nothing, the maze is exactly as it was.
 - `passages()` lists each passage once, and there are `cell_count - 1 + loop_count` of them.
 
 Whenever `carve` or `fixed.check` refuses a request:
@@ -164,6 +212,9 @@ It's proved that a maze which passes that check has the rule.
 - That loops are added at all, that they're at dead ends which are chosen evenly, and that they stop
   at `leave`. While the solution is kept, that a dead end only stays if each of its walls is fixed or
   would spoil the solution.
-- That doors don't change the passages, and the time that doors and keeping the solution take.
+- That a wall gives the same solution whether a room opens it or a dead end does, and that the order
+  of a room's cells doesn't change the solution.
+- That doors don't change the passages, and the time that doors, rooms and keeping the solution
+  take.
 - `steps()`, the counts of wrong turns, `dead_ends()`, the built-in layouts and their rims, and
   `Layout.of`.
