@@ -153,26 +153,26 @@ A room of a million cells takes less than half a second. Each call looks over th
 however small the room is.
 
 ## What's proved
-For every layout, style and run of random numbers, in any maze that the package returns:
+These hold in any maze that the package returns, for every layout, style and run of random numbers.
+Each wall that a room opens counts as a loop.
 - Fixed walls are shut, fixed passages are open, and passages only join cells that touch in the
-  layout, before and after loops are added. Here and below, the walls that a room opens are loops
-  too.
+  layout, before and after loops are added.
 - A solution leads from its entrance to its exit through open passages, and no way is shorter.
 - The suggested entrance and exit are cells that you allowed, and before loops are added no allowed
   pair is farther apart. With no doors, that's any two cells.
-- With doors, they're the lowest of equal pairs, and loops never move them.
-- With no doors, and with or without loops, every cell leads to the suggested exit, and none is
-  farther from it than the entrance. No two cells are more than twice as far apart as those two.
-- Loops that keep the solution leave its entrance, exit and route as they were. Any route between
-  those ends that's as short or shorter was there before the call.
+- With doors, a tie goes to the lowest entrance and then the lowest exit, and loops never move them.
+- With no doors, every cell leads to the suggested exit, and none is farther from it than the
+  entrance is. Once there are loops, another two cells may be farther apart, but at most twice as far.
+- A call with `keep_solution: true` leaves the entrance, exit and route as they were, and makes no
+  new way between those ends that's as short or shorter. A later room, or a call without it, still may.
 - Adding loops shuts no passage. The number that `remove_dead_ends` returns is the number of
   passages that it opened, and is at most `max_loops`.
 - A room shuts no passage, and changes no border unless both of its cells are in the room. The only
   walls that it leaves between its cells are fixed ones.
 - `open_room` returns just the new passages, once each, lower cell first and in ascending order, and
   `loop_count` rises by that many.
-- A room is refused just if it has unknown cells, and the refusal names all of those and no others.
-  If it's refused or opens nothing, the maze is exactly as it was.
+- A room with unknown cells is refused, and no other room is. The refusal names exactly those cells.
+  If a room is refused or opens nothing, the maze is exactly as it was.
 - `passages()` lists each passage once, and there are `cell_count - 1 + loop_count` of them.
 
 Whenever `carve` or `fixed.check` refuses a request:
@@ -194,6 +194,9 @@ unknown cell, no cells, or too many cells or pairs. `Layout.touches` is proved t
 
 The proofs are about calls that return or refuse, so they don't rule out a panic or a call that
 never ends. They rely on the claims of Stet's own libraries.
+
+Nor do they say which route you get when loops make several that are equally short. Wrong turns are
+counted along that route, so two mazes with the same passages and ends can differ in difficulty.
 
 **Checked on every call:** before loops are added, exactly one route joins any two cells. The carving
 styles aren't proved. `carve` checks what they made, and would panic rather than return a bad maze.
