@@ -16,8 +16,8 @@ import ./core/rooms { open_walls_among }
 import ./core/routes { is_longest, is_perfect }
 import ./core/shapes
 import ./core/solution as solving {
-  count_wrong_turns, has_no_new_way, is_best_pair, is_far_apart, solve, solve_again, solves,
-  still_far_apart, still_solves, suggest, suggest_among,
+  has_no_new_way, is_best_pair, is_far_apart, route_stays, solve, solve_again, solves,
+  still_far_apart, suggest, suggest_among,
 }
 import ./core/styles
 import ./core/survey { Survey }
@@ -59,7 +59,8 @@ pub type Maze {
   claim if @loop_count == 0 { is_perfect(@open) }
   // Each loop is one passage more than it takes to join the cells.
   claim count_open(@layout, @open) == @layout.cell_count - 1 + @loop_count
-  // The solution is a route from the entrance to the exit, and no way between them is shorter.
+  // The solution is the lowest of the shortest routes from the entrance to the exit, with its wrong
+  // turns. The passages and the ends allow just one, as `solution_is_unique` shows.
   claim solves(@solution, @open)
   // The entrance and exit are allowed, and before loops are added no allowed pair is farther apart.
   claim @doors.allow(@solution.entrance, @solution.exit)
@@ -160,9 +161,8 @@ pub fn Maze.remove_dead_ends(
     }
 
     if keep_solution {
-      survey = Survey.of(@open, @solution.exit)
-      proof still_solves(@solution, (old self).open, @open, survey)
-      @solution.wrong_turns = count_wrong_turns(@open, survey, @solution.route)
+      @solution = solve(@open, Survey.of(@open, @solution.exit), @solution.entrance)
+      proof route_stays(old @solution, @solution, (old self).open, @open)
     } else {
       @solution = solve_again(@solution, @doors, @open)
     }

@@ -1,7 +1,7 @@
 // How many passages are open, and proofs about that. None of this is compiled.
 
 import ./layout { Cell, Layout, lists }
-import ./passages { Passages }
+import ./passages { Passages, has_no_repeats }
 import ./survey { Survey }
 import ./trees { is_tree }
 
@@ -83,4 +83,38 @@ pub proof fn count_tree(layout: Layout, survey: Survey, passages: Passages) {
     ((a, b)) => passages.joins(a, b),
     ((a, b)) => is_stepped_over(survey, layout.cell_count, a, b),
   )
+}
+
+// Counting some of a cell's exits is the same as counting among all cells, so their order can't
+// matter.
+pub proof fn count_exits(passages: Passages, cell: Int, is_counted: fn(Int) -> Bool) {
+  require 0 <= cell < passages.exits.size
+  require every other in 0..passages.exits.size {
+    if is_counted(other) { passages.joins(cell, other) }
+  }
+
+  claim passages.exits[cell].count(is_counted)
+    == range_list(0, passages.exits.size).count(is_counted)
+
+  (exits, cells) = (passages.exits[cell], range_list(0, passages.exits.size))
+  count_among(exits, passages.exits.size, is_counted)
+  count_same(cells, is_counted, other => exits.has(other) and is_counted(other))
+}
+
+proof fn count_among(cells: [Int], size: Int, is_counted: fn(Int) -> Bool) {
+  require has_no_repeats(cells), every cell in cells { 0 <= cell < size }
+  claim cells.count(is_counted)
+    == range_list(0, size).count(cell => cells.has(cell) and is_counted(cell))
+  decreases cells.size
+
+  if cells.size > 0 {
+    (rest, last) = (cells[..cells.size - 1], cells[cells.size - 1])
+    count_among(rest, size, is_counted)
+    count_differs_at(
+      range_list(0, size),
+      last,
+      cell => cells.has(cell) and is_counted(cell),
+      cell => rest.has(cell) and is_counted(cell),
+    )
+  }
 }

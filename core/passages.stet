@@ -9,6 +9,13 @@ pub type Passages { pub readonly exits: List<List<Cell>> }
       other != cell and 0 <= other < @exits.size and @exits[other].has(cell)
     }
   }
+  claim every exits in @exits { has_no_repeats(exits) }
+
+pub spec fn has_no_repeats(cells: [Int]) -> Bool {
+  every at in 0..cells.size {
+    every earlier in 0..at { cells[earlier] != cells[at] }
+  }
+}
 
 pub spec fn Passages.joins(self, a: Int, b: Int) -> Bool {
   0 <= a < @exits.size and any other in @exits[a] { other == b }

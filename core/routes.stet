@@ -27,6 +27,22 @@ pub spec fn is_shortest_route(passages: Passages, cells: [Int], from: Int, to: I
   }
 }
 
+// Whether any other route that's as long, where it first parts from this one, goes to a higher
+// cell.
+pub spec fn is_lowest_route(passages: Passages, cells: [Int], from: Int, to: Int) -> Bool {
+  every other: Trail {
+    if is_route(passages, other.cells, from, to) and other.cells.size == cells.size {
+      is_no_higher(cells, other.cells)
+    }
+  }
+}
+
+pub spec fn is_no_higher(cells: [Int], others: [Int]) -> Bool {
+  cells.size == others.size and every at in 0..cells.size {
+    if (every earlier in 0..at { cells[earlier] == others[earlier] }) { cells[at] <= others[at] }
+  }
+}
+
 // Whether exactly one route joins any two cells.
 pub spec fn is_perfect(passages: Passages) -> Bool {
   every from in 0..passages.exits.size {

@@ -1,13 +1,16 @@
 // The way through a maze, and how hard it is to find.
 
+import ./counting { count_exits }
 import ./doors { Doors }
 import ./layout { Cell }
 import ./passages { Passages }
-import ./routes { Trail, is_longest, is_route, is_shortest_route, is_walk, is_within }
+import ./routes {
+  Trail, is_longest, is_lowest_route, is_no_higher, is_route, is_shortest_route, is_walk, is_within,
+}
 import ./survey { Survey, is_surveyed, no_shorter_walk }
 import ./trees {
-  depth_limits_distances, is_tree, measures_tree, route_size, second_survey_finds_longest,
-  second_survey_reaches_all, shortest_route_exists, steps_apart, two_cells_are_farthest,
+  depth_limits_distances, is_tree, measures_tree, measures_walks, route_size,
+  second_survey_finds_longest, second_survey_reaches_all, steps_apart, two_cells_are_farthest,
 }
 
 pub data Solution {
@@ -25,8 +28,26 @@ pub fn Solution.steps(self) -> Int { @route.size - 1 }
 // Returns the number of wrong turns along the whole route.
 pub fn Solution.difficulty(self) -> Int { @wrong_turns.sum() }
 
+// Whether the route is the lowest of the shortest ones, and the wrong turns are those along it.
 pub spec fn solves(solution: Solution, passages: Passages) -> Bool {
   is_shortest_route(passages, solution.route, solution.entrance, solution.exit)
+    and is_lowest_route(passages, solution.route, solution.entrance, solution.exit)
+    and are_wrong_turns(solution.wrong_turns, passages, solution.route)
+}
+
+spec fn are_wrong_turns(counts: [Int], passages: Passages, route: [Int]) -> Bool {
+  counts.size == route.size and every at, count in counts {
+    count == range_list(0, passages.exits.size).count(to => is_wrong_turn(passages, route, at, to))
+  }
+}
+
+// Whether a step from `route[at]` to another cell is possible, but neither goes back nor leaves the
+// exit as near as the route's own step does.
+spec fn is_wrong_turn(passages: Passages, route: [Int], at: Int, to: Int) -> Bool {
+  0 <= at < route.size - 1
+    and passages.joins(route[at], to)
+    and (at == 0 or to != route[at - 1])
+    and not is_within(passages, to, route[route.size - 1], route.size - 2 - at)
 }
 
 // Whether every cell leads to the exit, and none is farther from it than the entrance. No two cells
@@ -77,6 +98,16 @@ pub fn solve(passages: Passages, survey: Survey, entrance: Cell) -> Solution {
     if is_walk(passages, other.cells, entrance, survey.goal) { route.size <= other.cells.size }
   } by {
     no_shorter_walk(passages, survey, other.cells, entrance)
+  }
+
+  prove every other: Trail {
+    if is_route(passages, other.cells, entrance, survey.goal) and other.cells.size == route.size {
+      is_no_higher(route, other.cells)
+    }
+  } by {
+    prove every at in 0..route.size { survey.distances[other.cells[at]] < route.size - at } by {
+      no_shorter_walk(passages, survey, other.cells[at..], other.cells[at])
+    }
   }
 
   wrong_turns = count_wrong_turns(passages, survey, route)
@@ -187,20 +218,41 @@ pub fn solve_again(earlier: Solution, doors: Doors, passages: Passages) -> Solut
   suggest(passages, survey)
 }
 
-// If more passages give no new way that's as short, the solution is still a shortest one.
-pub proof fn still_solves(solution: Solution, before: Passages, after: Passages, survey: Survey) {
-  require solves(solution, before), has_no_new_way(solution, before, after), after.includes(before)
-  require survey.describes(after), survey.goal == solution.exit
-  claim solves(solution, after)
+// If more passages give no new way that's as short, solving the maze again gives the same route.
+pub proof fn route_stays(earlier: Solution, later: Solution, before: Passages, after: Passages) {
+  require solves(earlier, before), solves(later, after)
+  require earlier.entrance == later.entrance, earlier.exit == later.exit
+  require after.includes(before), has_no_new_way(earlier, before, after)
+  claim later.route == earlier.route
 
-  no_shorter_walk(after, survey, solution.route, solution.entrance)
-  shortest_route_exists(survey, after, solution.entrance)
-  prove every other: Trail {
-    if is_walk(after, other.cells, solution.entrance, solution.exit) {
-      solution.route.size <= other.cells.size
-    }
-  } by {
-    no_shorter_walk(after, survey, other.cells, solution.entrance)
+  (first, second) = (Trail { cells: earlier.route }, Trail { cells: later.route })
+  prove is_route(after, first.cells, earlier.entrance, earlier.exit)
+  prove is_route(before, second.cells, earlier.entrance, earlier.exit)
+  same_cells(first.cells, second.cells, first.cells.size)
+}
+
+proof fn same_cells(cells: [Int], others: [Int], size: Int) {
+  require is_no_higher(cells, others), is_no_higher(others, cells), 0 <= size <= cells.size
+  claim every at in 0..size { cells[at] == others[at] }
+  decreases size
+
+  if size > 0 { same_cells(cells, others, size - 1) }
+}
+
+// The same passages and ends give the same solution, in whatever order the passages were opened.
+pub proof fn solution_is_unique(one: Solution, other: Solution, first: Passages, second: Passages) {
+  require solves(one, first), solves(other, second)
+  require one.entrance == other.entrance, one.exit == other.exit
+  require first.includes(second), second.includes(first)
+  claim one == other
+
+  route_stays(one, other, first, second)
+  prove every at in 0..one.route.size { one.wrong_turns[at] == other.wrong_turns[at] } by {
+    count_same(
+      range_list(0, first.exits.size),
+      to => is_wrong_turn(first, one.route, at, to),
+      to => is_wrong_turn(second, other.route, at, to),
+    )
   }
 }
 
@@ -210,9 +262,18 @@ pub proof fn still_far_apart(solution: Solution, before: Passages, after: Passag
   claim is_far_apart(solution, after)
 }
 
-pub fn count_wrong_turns(passages: Passages, survey: Survey, route: [Cell]) -> List<Int> {
+fn count_wrong_turns(passages: Passages, survey: Survey, route: [Cell]) -> List<Int> {
+  proved require survey.describes(passages), route.size >= 1
+  proved require every at, cell in route {
+    passages.has_cell(cell) and survey.distances[cell] == route.size - 1 - at
+  }
+
+  claim are_wrong_turns(result, passages, route)
+
+  proof measures_walks(survey, passages)
   List.filled_by(route.size, at => {
     cell = route[at]
+    proof count_exits(passages, cell, to => is_wrong_turn(passages, route, at, to))
     if cell == survey.goal { return 0 }
     passages.exits[cell].count(other => {
       is_way_back = at > 0 and other == route[at - 1]

@@ -4,7 +4,7 @@
 // and a cell is "deeper" than another if it's farther from the goal.
 
 import ./passages { Passages }
-import ./routes { Trail, has_one_route, is_longest, is_perfect, is_route, is_within }
+import ./routes { Trail, has_one_route, is_longest, is_perfect, is_route, is_walk, is_within }
 import ./survey { Survey, no_shorter_walk }
 
 // Whether the passages are just those of the survey's tree.
@@ -268,15 +268,26 @@ pub proof fn route_size(survey: Survey, passages: Passages, cells: [Int], from: 
   tree_route_size(survey, from, to)
 }
 
-pub proof fn shortest_route_exists(survey: Survey, passages: Passages, from: Int) {
-  require survey.describes(passages), is_reached(survey, from)
-  claim any route: Trail {
-    is_route(passages, route.cells, from, survey.goal)
-      and route.cells.size == survey.distances[from] + 1
-  }
+// A survey's distances are the fewest steps that any walk to its goal can take.
+pub proof fn measures_walks(survey: Survey, passages: Passages) {
+  require survey.describes(passages)
+  claim every cell in 0..passages.exits.size {
+    every steps: Int {
+      is_within(passages, cell, survey.goal, steps) == (0 <= survey.distances[cell] <= steps)
+    }
+  } by {
+    if 0 <= survey.distances[cell] <= steps {
+      is_within_depths(survey, passages, cell, survey.goal, steps)
+    }
 
-  tree_route_is_route(survey, passages, from, survey.goal)
-  tree_route_size(survey, from, survey.goal)
+    prove every walk: Trail {
+      if is_walk(passages, walk.cells, cell, survey.goal) {
+        0 <= survey.distances[cell] < walk.cells.size
+      }
+    } by {
+      no_shorter_walk(passages, survey, walk.cells, cell)
+    }
+  }
 }
 
 // If one survey reaches every cell, so does any other of the same passages.

@@ -179,7 +179,8 @@ pub fn would_spoil(passages: [Pair], wall: Pair, solution: Solution) -> Bool {
   short_ways(passages + [wall], solution) != short_ways(passages, solution)
 }
 
-// Checks that a solution is a shortest route, and counts its wrong turns again.
+// Checks that a solution is a shortest route, whose every step goes to the lowest cell that's
+// nearer the exit, and counts its wrong turns again.
 pub fn check_solution(passages: [Pair], cell_count: Int, solution: Solution) {
   route = solution.route
   expect routes(passages, solution.entrance, solution.exit).has(route)
@@ -191,6 +192,8 @@ pub fn check_solution(passages: [Pair], cell_count: Int, solution: Solution) {
       if not joins(passages, route[at], other) or route[..at].has(other) { continue }
       if at + 1 + distance(passages, other, solution.exit) > solution.steps() {
         wrong_turns[at] += 1
+      } else {
+        expect route[at + 1] <= other
       }
     }
   }
