@@ -21,6 +21,8 @@
 9. A room shuts no passage, and changes no border unless both of its cells are in the room.
 10. The walls that I'm told a room opened are exactly the new passages, and the count of loops rises
     by that many.
+11. The same passages, entrance and exit always give the same solution and wrong turns, however the
+    maze came by them. Each step goes to the lowest cell that's nearer the exit.
 
 ## Other rules
 - A layout has from 1 to 2^30 cells, and at most 2^30 borders. One cell is a maze, with a solution of

@@ -95,6 +95,9 @@ the lowest entrance, and then the lowest exit. Doors don't change the passages.
 | `remove_dead_ends(edit rng, max_loops, leave, keep_solution)` | Adds loops until it has added `max_loops`, or at most `leave` dead ends remain. With neither, it removes all that it can. |
 | `open_room(cells)` | Opens the walls between those cells, and returns them. See [Rooms](#rooms). |
 
+Of equally short routes, you always get the one whose every step goes to the lowest cell that's
+nearer the exit.
+
 A loop can be a shortcut, so here's what becomes of the solution when one is added. Its wrong turns
 are always counted afresh.
 
@@ -157,7 +160,12 @@ These hold in any maze that the package returns, for every layout, style and run
 Each wall that a room opens counts as a loop.
 - Fixed walls are shut, fixed passages are open, and passages only join cells that touch in the
   layout, before and after loops are added.
-- A solution leads from its entrance to its exit through open passages, and no way is shorter.
+- A solution leads from its entrance to its exit through open passages, and no way is shorter. Any
+  other that's as short goes to a higher cell where it first parts from the solution.
+- The wrong turns at each cell of a solution but the exit are its passages that lead no nearer to
+  the exit, apart from the one that you came in by.
+- The same passages, entrance and exit give the same route and wrong turns, whether the ends were
+  suggested or you chose them.
 - The suggested entrance and exit are cells that you allowed, and before loops are added no allowed
   pair is farther apart. With no doors, that's any two cells.
 - With doors, a tie goes to the lowest entrance and then the lowest exit, and loops never move them.
@@ -195,9 +203,6 @@ unknown cell, no cells, or too many cells or pairs. `Layout.touches` is proved t
 The proofs are about calls that return or refuse, so they don't rule out a panic or a call that
 never ends. They rely on the claims of Stet's own libraries.
 
-Nor do they say which route you get when loops make several that are equally short. Wrong turns are
-counted along that route, so two mazes with the same passages and ends can differ in difficulty.
-
 **Checked on every call:** before loops are added, exactly one route joins any two cells. The carving
 styles aren't proved. `carve` checks what they made, and would panic rather than return a bad maze.
 It's proved that a maze which passes that check has the rule.
@@ -219,5 +224,4 @@ It's proved that a maze which passes that check has the rule.
   of a room's cells doesn't change the solution.
 - That doors don't change the passages, and the time that doors, rooms and keeping the solution
   take.
-- `steps()`, the counts of wrong turns, `dead_ends()`, the built-in layouts and their rims, and
-  `Layout.of`.
+- `steps()`, `difficulty()`, `dead_ends()`, the built-in layouts and their rims, and `Layout.of`.

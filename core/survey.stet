@@ -7,7 +7,7 @@ import ./routes { Trail, is_walk, is_within }
 pub const unreached = -1
 
 // `distances[cell]` is the number of steps from a cell to the goal, or `unreached` if there's no
-// way. `next[cell]` is where the first of those steps leads.
+// way. `next[cell]` is the lowest of its neighbors that are a step nearer.
 pub type Survey {
   pub readonly goal: Cell,
   pub readonly distances: List<Int>,
@@ -30,19 +30,23 @@ pub spec fn leads_to_goal(goal: Cell, distances: [Int], next: [Cell]) -> Bool {
     }
 }
 
-// Whether each step is through one of these passages, and no passage is a shortcut.
+// Whether each step is through one of these passages, and no passage is a shortcut, or a way that's
+// as short by a lower cell.
 pub spec fn Survey.describes(self, passages: Passages) -> Bool {
   @distances.size == passages.exits.size and every cell, distance in @distances {
     (if distance > 0 { passages.joins(cell, @next[cell]) })
-      and if distance != unreached { is_explored(passages, @distances, cell) }
+      and if distance != unreached { is_explored(passages, @distances, @next, cell) }
   }
 }
 
-// Whether all of a cell's neighbors have been reached, in at most one more step than it was.
-spec fn is_explored(passages: Passages, distances: [Int], cell: Int) -> Bool {
+// Whether all of a cell's neighbors have been reached, and none would do better to step to it.
+spec fn is_explored(passages: Passages, distances: [Int], next: [Cell], cell: Int) -> Bool {
   0 <= cell < passages.exits.size
     and distances.size == passages.exits.size
-    and every other in passages.exits[cell] { 0 <= distances[other] <= distances[cell] + 1 }
+    and next.size == passages.exits.size
+    and every other in passages.exits[cell] {
+      distances[other] >= 0 and (distances[other], next[other]) <= (distances[cell] + 1, cell)
+    }
 }
 
 // Searches breadth first.
@@ -70,24 +74,30 @@ pub fn Survey.of(passages: Passages, goal: Cell) -> Survey {
 
       // All nearer cells have been explored, and so has the frontier up to here.
       invariant every c, d in distances {
-        if 0 <= d < distance { is_explored(passages, distances, c) }
+        if 0 <= d < distance { is_explored(passages, distances, next, c) }
       }
 
-      invariant every i in 0..at { is_explored(passages, distances, frontier[i]) }
+      invariant every i in 0..at { is_explored(passages, distances, next, frontier[i]) }
 
       spec before = distances
+      spec next_before = next
       for exit, other in passages.exits[cell] {
         invariant leads_to_goal(goal, distances, next) and distances.size == passages.exits.size
         invariant every c, d in distances {
-          d == before[c] or (before[c] == unreached and d == distance + 1)
+          (d == before[c] and next[c] <= next_before[c])
+            or (before[c] == unreached and d == distance + 1)
         }
 
-        invariant every i in 0..exit { distances[passages.exits[cell][i]] >= 0 }
+        invariant every neighbor in passages.exits[cell][..exit] {
+          distances[neighbor] >= 0 and (distances[neighbor], next[neighbor]) <= (distance + 1, cell)
+        }
 
         if distances[other] == unreached {
           distances[other] = distance + 1
           next[other] = cell
           beyond.push(other)
+        } else if distances[other] == distance + 1 {
+          next[other] = min(next[other], cell)
         }
       }
     }
