@@ -46,6 +46,34 @@ test "with no doors, the ends are suggested afresh only if a wall is opened" {
   expect ends_and_steps(maze) is (0, 8, 4) | (8, 0, 4) | (2, 6, 4) | (6, 2, 4)
 }
 
+test "with no doors, a room leaves the ends where they are if no cell is then farther from either" {
+  var rng = random.new(each(0..3))
+  var maze = comb(Doors {}, each(Style.all), edit rng)
+  expect ends_and_steps(maze) == (6, 8, 6)
+
+  _ = maze.open_room([4, 5])
+  expect maze.solution.route == [6, 3, 0, 1, 2, 5, 8]
+
+  _ = maze.open_room([3, 4])
+  expect maze.solution.route == [6, 3, 4, 5, 8] and maze.solution.difficulty() == 4
+}
+
+test "touching up a corner doesn't swap the entrance and the exit" {
+  var rng = random.new(0)
+  var maze = carve(Grid.square(20, 20).layout, :merging, edit rng)
+  expect ends_and_steps(maze) == (252, 359, 108)
+  expect not maze.open_room([0, 1, 20, 21]).is_empty()
+  expect ends_and_steps(maze) == (252, 359, 108)
+}
+
+test "with no doors, a room moves the ends if another cell is then farther from one of them" {
+  var rng = random.new(each(0..3))
+  var maze = spiral(Doors {}, each(Style.all), edit rng)
+  expect ends_and_steps(maze) is (0, 4, 8) | (4, 0, 8)
+  _ = maze.open_room([4, 7])
+  expect ends_and_steps(maze) is (0, 3, 7) | (3, 0, 7)
+}
+
 test "a room with unknown cells is refused, and none of it is opened" {
   var rng = random.new(each(0..3))
   var maze = spiral(Doors {}, each(Style.all), edit rng)
