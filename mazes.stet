@@ -13,7 +13,7 @@ import ./core/loops { open_dead_ends }
 import ./core/passages { Passages }
 import ./core/reasons { explains }
 import ./core/rooms { open_walls_among }
-import ./core/routes { is_longest, is_perfect }
+import ./core/routes { are_mutually_farthest, is_longest, is_perfect }
 import ./core/shapes
 import ./core/solution as solving {
   has_no_new_way, is_best_pair, is_far_apart, route_stays, solve, solve_again, solves,
@@ -68,6 +68,12 @@ pub type Maze {
   claim if @loop_count == 0 and not @doors.are_given() { is_longest(@open, @solution.route) }
   // With no doors, they're at least half as far apart as possible even with loops.
   claim if not @doors.are_given() { is_far_apart(@solution, @open) }
+  // No change moves or swaps the ends, unless it leaves a cell farther from one than the other is.
+  claim every pub method {
+    if are_mutually_farthest(@open, old @solution.entrance, old @solution.exit) {
+      @solution.entrance == old @solution.entrance and @solution.exit == old @solution.exit
+    }
+  }
 
 // Carves a maze in which exactly one route joins any two cells. The same request and random numbers
 // give the same maze, and a refusal uses none of the numbers. Doors only decide where the entrance

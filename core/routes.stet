@@ -73,3 +73,14 @@ pub spec fn is_within(passages: Passages, from: Int, to: Int, steps: Int) -> Boo
     is_walk(passages, walk.cells, from, to) and walk.cells.size <= steps + 1
   }
 }
+
+// Whether no cell is farther from either of two cells than they are from each other.
+pub spec fn are_mutually_farthest(passages: Passages, a: Int, b: Int) -> Bool {
+  every steps: Int {
+    if is_within(passages, a, b, steps) {
+      every cell in 0..passages.exits.size {
+        is_within(passages, cell, a, steps) and is_within(passages, cell, b, steps)
+      }
+    }
+  }
+}

@@ -41,6 +41,8 @@ pub fn remove_and_check(request: Request, edit maze: Maze, round: Round, edit rn
   if round.keep_solution {
     expect maze.solution.route == before.solution.route
     expect short_ways(passages, maze.solution) == short_ways(before.passages(), before.solution)
+  } else if added > 0 {
+    request.check_ends(passages, before.solution, maze.solution)
   }
 
   check_solution(passages, request.cell_count, maze.solution)

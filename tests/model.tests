@@ -201,6 +201,19 @@ pub fn check_solution(passages: [Pair], cell_count: Int, solution: Solution) {
   expect solution.wrong_turns == wrong_turns and solution.difficulty() == wrong_turns.sum()
 }
 
+// Checks what became of the ends when loops were added, unless the solution was to be kept.
+pub fn Request.check_ends(self, passages: [Pair], before: Solution, after: Solution) {
+  cells = List.filled_by(@cell_count, cell => cell)
+  steps = distance(passages, before.entrance, before.exit)
+  is_outdone = cells.any(cell => {
+    distance(passages, cell, before.entrance) > steps
+      or distance(passages, cell, before.exit) > steps
+  })
+
+  have_moved = (after.entrance, after.exit) != (before.entrance, before.exit)
+  expect have_moved == (is_outdone and not @has_doors())
+}
+
 pub fn dead_ends(passages: [Pair], cell_count: Int) -> List<Int> {
   cells = List.filled_by(cell_count, cell => cell)
   cells.filter(cell => passages.count(((a, b)) => a == cell or b == cell) == 1)

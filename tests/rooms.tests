@@ -118,7 +118,12 @@ fn open_and_check(request: Request, edit maze: Maze, room: [Int]) {
   expect maze.dead_ends() == dead_ends(passages, request.cell_count)
 
   check_solution(passages, request.cell_count, maze.solution)
-  if opened.is_empty() { expect maze.solution == before.solution }
+  if opened.is_empty() {
+    expect maze.solution == before.solution
+  } else {
+    request.check_ends(passages, before.solution, maze.solution)
+  }
+
   if request.has_doors() {
     expect maze.solution.entrance == before.solution.entrance
     expect maze.solution.exit == before.solution.exit
@@ -142,6 +147,17 @@ test "rooms open what a search of all pairs finds, before and after other loops"
     room = List.filled_by(rng.below(2 * request.cell_count), _ => rng.below(request.cell_count))
     open_and_check(request, edit maze, room)
     remove_and_check(request, edit maze, round, edit rng)
+  }
+}
+
+// A sketch seldom has room for a cell that's farther from just one of the ends.
+test "with no doors, each wall that's opened in a grid moves the ends only if it has to" {
+  layout = each(Grid.square(4, 4).layout, Grid.hexagonal(4, 4).layout)
+  request = Request { cell_count: layout.cell_count, touching: layout.borders }
+  var rng = random.new(1)
+  for seed in 0..100 {
+    var maze = carve(layout, Style.all[seed % 3], edit rng)
+    for (a, b) in rng.sample(maze.walls(), 4) { open_and_check(request, edit maze, [a, b]) }
   }
 }
 
