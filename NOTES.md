@@ -23,6 +23,8 @@
     by that many.
 11. The same passages, entrance and exit always give the same solution and wrong turns, however the
     maze came by them. Each step goes to the lowest cell that's nearer the exit.
+12. Loops and rooms never move or swap the ends while no cell is farther from either end than the
+    other end is.
 
 ## Other rules
 - A layout has from 1 to 2^30 cells, and at most 2^30 borders. One cell is a maze, with a solution of
@@ -56,6 +58,10 @@
   just as short, that way stays, and so does the solution.
 - Each wall that a room opens is a loop, so a room may be a shortcut, even past a solution that
   earlier loops kept. Its loops don't count toward a later `max_loops`.
+- Whether the ends can stay is decided once for each call, after all of its walls are open. A call
+  that opens nothing leaves them, and so does one that keeps the solution.
+- Ends that are suggested afresh in a maze with loops may have a cell that's farther from the
+  entrance than the exit is. The next wall that's opened may then move them again.
 - Once a maze with no doors has loops, no cell is farther from the exit than the entrance is. Another
   two cells may be farther apart, but no more than twice as far.
 - A wrong turn is a passage that brings you no nearer to the exit, so one that begins another route,

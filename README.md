@@ -105,7 +105,7 @@ are always counted afresh.
 |-|-|-|
 | `keep_solution: true`, with or without doors | Stay. | Stays. No wall is opened that would give a new way that's as short or shorter, so some dead ends may be left. |
 | Either list of doors | Stay. | Is a shortest way between them, which may be much shorter than before. |
-| Neither | Are suggested afresh. | Is a shortest way between them. |
+| Neither | Stay, the same way round, unless some cell is now farther from either of them than they are from each other. Then they're suggested afresh. | Is a shortest way between them. |
 
 A million cells take about half a second to a second, and up to 400 MB. Loop-erased walking is slow
 where a long, narrow way has forks all along it: a strip of 2 by 50,000 cells takes about 20
@@ -171,6 +171,8 @@ Each wall that a room opens counts as a loop.
 - With doors, a tie goes to the lowest entrance and then the lowest exit, and loops never move them.
 - With no doors, every cell leads to the suggested exit, and none is farther from it than the
   entrance is. Once there are loops, another two cells may be farther apart, but at most twice as far.
+- Loops and rooms never move or swap the ends while no cell is farther from either end than the
+  other end is.
 - A call with `keep_solution: true` leaves the entrance, exit and route as they were, and makes no
   new way between those ends that's as short or shorter. A later room, or a call without it, still may.
 - Adding loops shuts no passage. The number that `remove_dead_ends` returns is the number of
@@ -220,8 +222,9 @@ It's proved that a maze which passes that check has the rule.
 - That loops are added at all, that they're at dead ends which are chosen evenly, and that they stop
   at `leave`. While the solution is kept, that a dead end only stays if each of its walls is fixed or
   would spoil the solution.
-- That a wall gives the same solution whether a room opens it or a dead end does, and that the order
-  of a room's cells doesn't change the solution.
+- That with no doors, the ends do move when a cell is farther from the entrance than the exit is.
+- That a wall gives the same ends whether a room opens it or a dead end does, and that the order of a
+  room's cells doesn't change them.
 - That doors don't change the passages, and the time that doors, rooms and keeping the solution
   take.
 - `steps()`, `difficulty()`, `dead_ends()`, the built-in layouts and their rims, and `Layout.of`.

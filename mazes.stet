@@ -127,8 +127,9 @@ pub fn carve(
 // stays if it has no wall that may be opened.
 //
 // A loop may be a shortcut between the entrance and the exit. If the maze was carved with doors,
-// they stay where they are. Otherwise it suggests new ones, if it adds any loops. No cell is then
-// farther from the exit than the entrance is, but another two may be farther apart.
+// they stay where they are. Otherwise it suggests new ones, but only if it adds loops and some cell
+// is then farther from one of them than the other is. Either way, no cell is farther from the exit
+// than the entrance is, but another two may be farther apart.
 //
 // With `keep_solution`, the entrance, the exit and the route all stay as they are. A wall may then
 // be opened only if it gives no new way between them that's as short as the route, or shorter.

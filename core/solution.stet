@@ -5,11 +5,12 @@ import ./doors { Doors }
 import ./layout { Cell }
 import ./passages { Passages }
 import ./routes {
-  Trail, is_longest, is_lowest_route, is_no_higher, is_route, is_shortest_route, is_walk, is_within,
+  Trail, are_mutually_farthest, is_longest, is_lowest_route, is_no_higher, is_route,
+  is_shortest_route, is_walk, is_within,
 }
 import ./survey { Survey, is_surveyed, no_shorter_walk }
 import ./trees {
-  depth_limits_distances, is_tree, measures_tree, measures_walks, route_size,
+  depth_limits_distances, is_tree, is_within_depths, measures_tree, measures_walks, route_size,
   second_survey_finds_longest, second_survey_reaches_all, steps_apart, two_cells_are_farthest,
 }
 
@@ -198,7 +199,8 @@ fn farthest_of(cells: [Cell], distances: [Int]) -> Cell {
 }
 
 // Returns the solution that takes an earlier one's place once loops have been added. Doors stay
-// where they are, and with no doors the ends are suggested afresh.
+// where they are. So do other ends, unless a cell is now farther from one of them than the other
+// is.
 pub fn solve_again(earlier: Solution, doors: Doors, passages: Passages) -> Solution {
   proved require doors.are_given() or is_far_apart(earlier, passages)
   claim solves(result, passages)
@@ -208,6 +210,10 @@ pub fn solve_again(earlier: Solution, doors: Doors, passages: Passages) -> Solut
     is_far_apart(result, passages)
   }
 
+  claim if are_mutually_farthest(passages, earlier.entrance, earlier.exit) {
+    result.entrance == earlier.entrance and result.exit == earlier.exit
+  }
+
   survey = Survey.of(passages, earlier.exit)
   if doors.are_given() { return solve(passages, survey, earlier.entrance) }
 
@@ -215,7 +221,38 @@ pub fn solve_again(earlier: Solution, doors: Doors, passages: Passages) -> Solut
     is_surveyed(passages, survey, cell, earlier.route.size - 1)
   }
 
-  suggest(passages, survey)
+  if not ends_can_stay(passages, survey, earlier.entrance) { return suggest(passages, survey) }
+
+  proof depth_limits_distances(survey, passages, survey.distances[earlier.entrance])
+  solve(passages, survey, earlier.entrance)
+}
+
+// Whether no cell is farther from the entrance, or from the survey's goal, than those two are from
+// each other.
+fn ends_can_stay(passages: Passages, to_exit: Survey, entrance: Cell) -> Bool {
+  proved require to_exit.describes(passages), to_exit.reaches_all()
+  require passages.has_cell(entrance)
+  claim if result {
+    every distance in to_exit.distances { distance <= to_exit.distances[entrance] }
+  }
+
+  claim if are_mutually_farthest(passages, entrance, to_exit.goal) { result }
+
+  proof measures_walks(to_exit, passages)
+  prove is_within(passages, entrance, to_exit.goal, to_exit.distances[entrance])
+  if not to_exit.has_none_beyond(entrance) { return false }
+
+  to_entrance = Survey.of(passages, entrance)
+  proof second_survey_reaches_all(to_exit, to_entrance, passages)
+  proof measures_walks(to_entrance, passages)
+  proof is_within_depths(
+    to_entrance,
+    passages,
+    entrance,
+    to_exit.goal,
+    to_entrance.distances[to_exit.goal],
+  )
+  to_entrance.has_none_beyond(to_exit.goal)
 }
 
 // If more passages give no new way that's as short, solving the maze again gives the same route.

@@ -147,6 +147,10 @@ pub fn Survey.farthest(self) -> Cell {
   farthest
 }
 
+pub fn Survey.has_none_beyond(self, cell: Cell) -> Bool {
+  @distances.all(distance => distance <= @distances[cell])
+}
+
 pub fn Survey.reaches_all(self) -> Bool { not @distances.has(unreached) }
 
 // Whether the survey's steps use every passage. One that they didn't need would close a loop.

@@ -303,7 +303,7 @@ pub proof fn second_survey_reaches_all(survey: Survey, second: Survey, passages:
 }
 
 // The way between two cells along the tree is no longer than the way through the goal.
-proof fn is_within_depths(survey: Survey, passages: Passages, from: Int, to: Int, steps: Int) {
+pub proof fn is_within_depths(survey: Survey, passages: Passages, from: Int, to: Int, steps: Int) {
   require survey.describes(passages), is_reached(survey, from), is_reached(survey, to)
   require survey.distances[from] + survey.distances[to] <= steps
   claim is_within(passages, from, to, steps)
