@@ -1,0 +1,26 @@
+import mazes { Doors, Fixed, Grid, Maze, Pair, Style, carve }
+import random
+import ./samples { on_rim }
+
+fn check_brought_back(maze: Maze, passages: [Pair]) {
+  var rng = random.new(1)
+  doors = Doors { entrances: [maze.solution.entrance], exits: [maze.solution.exit] }
+  back = carve(maze.layout, :merging, edit rng, Fixed { walls: maze.fixed.walls, passages }, doors)
+  expect back.passages() == maze.passages() and back.walls() == maze.walls()
+  expect back.dead_ends() == maze.dead_ends() and back.loop_count == maze.loop_count
+  expect back.solution == maze.solution
+}
+
+test "a maze with a room and loops comes back from its passages and its ends" {
+  grid = Grid.square(20, 20)
+  (style, doors) = (each(Style.all), each(Doors {}, on_rim(grid)))
+  room = List.filled_by(36, at => grid.cell(7 + at % 6, 7 + at / 6))
+  for seed in 0..100 {
+    var rng = random.new(seed)
+    var maze = carve(grid.layout, style, edit rng, doors: doors)
+    _ = maze.open_room(room)
+    _ = maze.remove_dead_ends(edit rng, max_loops: 10)
+    _ = maze.remove_dead_ends(edit rng, max_loops: 10, keep_solution: true)
+    check_brought_back(maze, maze.passages().reversed())
+  }
+}
