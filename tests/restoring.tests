@@ -1,5 +1,7 @@
 import mazes { Doors, Fixed, Grid, Maze, Pair, Style, carve }
-import random
+import random { Rng }
+import ./loops { Round }
+import ./model { Request, Sketch, draw_doors }
 import ./samples { on_rim }
 
 fn check_brought_back(maze: Maze, passages: [Pair]) {
@@ -23,4 +25,36 @@ test "a maze with a room and loops comes back from its passages and its ends" {
     _ = maze.remove_dead_ends(edit rng, max_loops: 10, keep_solution: true)
     check_brought_back(maze, maze.passages().reversed())
   }
+}
+
+// Lists some of the pairs twice, turns some round, and shuffles them.
+fn jumble(pairs: [Pair], edit rng: Rng) -> List<Pair> {
+  var jumbled = List<Pair>()
+  for (a, b) in pairs {
+    for _ in 0..rng.between(1, 2) {
+      jumbled.push(if rng.chance(0.5) { (a, b) } else { (b, a) })
+    }
+  }
+
+  rng.shuffle(edit jumbled)
+  jumbled
+}
+
+test "any maze comes back, whatever has been done to it" (
+  sketch: Sketch,
+  style: Style,
+  rounds: [Round; 3],
+) {
+  var rng = random.new(sketch.seed)
+  request = Request { ..sketch.request(), doors: draw_doors(sketch.cell_count, edit rng) }
+  layout = request.layout()
+  var maze = carve(layout, style, edit rng, request.fixed, request.doors) catch _ { return }
+  for round in rounds {
+    check_brought_back(maze, jumble(maze.passages(), edit rng))
+    _ = maze.open_room(List.filled_by(rng.below(6), _ => rng.below(request.cell_count)))
+    check_brought_back(maze, jumble(maze.passages(), edit rng))
+    _ = maze.remove_dead_ends(edit rng, round.max_loops, round.leave, round.keep_solution)
+  }
+
+  check_brought_back(maze, jumble(maze.passages(), edit rng))
 }
