@@ -105,8 +105,24 @@ pub fn Fixed.check(self, layout: Layout, doors: Doors = Doors {}) fails Refusal 
   claim if fails { is_impossible(layout, self, doors) }
 
   proof reason_rules_out_mazes(layout, self, doors)
-  walls = tidy(@walls)
-  passages = tidy(@passages)
+  (walls, passages) = check_pairs(layout, self, doors)
+  if find_loop(layout, passages) is some(cells) { fail :passage_loop(cells) }
+  if find_cut_off(layout, self, walls) is some(cut_off) { fail :cut_off(cut_off) }
+  if doors.entrances is some([]) { fail :no_entrance }
+  if doors.exits is some([]) { fail :no_exit }
+}
+
+// Fails unless every cell exists, every pair touches, and none is both a wall and a passage.
+// Returns the walls and the passages, tidied.
+pub fn check_pairs(layout: Layout, fixed: Fixed, doors: Doors) -> (List<Pair>, List<Pair>)
+    fails Refusal {
+  claim if fails refusal {
+    explains(refusal, layout, fixed, doors)
+      and refusal is :unknown_cells(_) | :not_touching(_) | :wall_and_passage(_)
+  }
+
+  walls = tidy(fixed.walls)
+  passages = tidy(fixed.passages)
 
   unknown = find_unknown(layout, walls, passages, doors)
   if not unknown.is_empty() { fail :unknown_cells(unknown) }
@@ -117,10 +133,7 @@ pub fn Fixed.check(self, layout: Layout, doors: Doors = Doors {}) fails Refusal 
   both = find_both(walls, passages)
   if not both.is_empty() { fail :wall_and_passage(both) }
 
-  if find_loop(layout, passages) is some(cells) { fail :passage_loop(cells) }
-  if find_cut_off(layout, self, walls) is some(cut_off) { fail :cut_off(cut_off) }
-  if doors.entrances is some([]) { fail :no_entrance }
-  if doors.exits is some([]) { fail :no_exit }
+  (walls, passages)
 }
 
 // Returns each pair once, with its lower cell first, in ascending order.
