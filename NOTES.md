@@ -25,6 +25,7 @@
     maze came by them. Each step goes to the lowest cell that's nearer the exit.
 12. Loops and rooms never move or swap the ends while no cell is farther from either end than the
     other end is.
+13. A maze that's brought back has exactly the passages, entrance and exit that I gave.
 
 ## Other rules
 - A layout has from 1 to 2^30 cells, and at most 2^30 borders. One cell is a maze, with a solution of
@@ -43,6 +44,9 @@
 - The cells that are cut off are all but the largest part. Of equal parts, the one with the lowest
   cell counts as the largest.
 - A refusal uses none of the random numbers.
+- When saved passages leave cells cut off, the refusal's walls are all the borders between the
+  parts, whether or not I fixed them, since any of them may be the passage that's missing.
+- A maze that's brought back has my walls in `fixed`, and no fixed passages.
 - Cells that fixed passages join are carved as one, so backtracking may leave them by any border.
 - With no doors, the entrance and exit may be anywhere, even in the middle.
 - A list of doors that names every cell still counts as doors: the lowest of equal pairs is taken,

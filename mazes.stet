@@ -4,16 +4,16 @@ pub module
 
 import random { Rng }
 import ./core/carving { carve_passages }
-import ./core/counting { count_open, count_tree }
+import ./core/counting { count_open, count_tells_tree }
 import ./core/doors as door_lists
-import ./core/fixed as fixing { unknown_among }
+import ./core/fixed as fixing { check_pairs, find_cut_off, unknown_among }
 import ./core/impossible { is_impossible, meets }
 import ./core/layout as layouts { is_ascending, lists }
 import ./core/loops { open_dead_ends }
 import ./core/passages { Passages }
 import ./core/reasons { explains }
 import ./core/rooms { open_walls_among }
-import ./core/routes { are_mutually_farthest, is_longest, is_perfect }
+import ./core/routes { are_mutually_farthest, has_one_route, is_longest, is_perfect }
 import ./core/shapes
 import ./core/solution as solving {
   has_no_new_way, is_best_pair, is_far_apart, route_stays, solve, solve_again, solves,
@@ -112,7 +112,7 @@ pub fn carve(
   }
 
   proof tree_is_perfect(survey, open)
-  proof count_tree(layout, survey, open)
+  proof count_tells_tree(layout, survey, open)
   solution = if doors.are_given() {
     suggest_among(doors, open, survey)
   } else {
@@ -122,11 +122,46 @@ pub fn carve(
   Maze { layout, fixed, doors, solution, open }
 }
 
+// Brings back a maze that was saved, with just these passages and ends. The pairs may be in any
+// order, with repeats. Each passage beyond those needed to join the cells is a loop. The two ends
+// are the maze's doors, and `walls` are fixed, so later loops and rooms leave them as they are.
+//
+// It's refused as `carve` would refuse it with every border fixed, except that loops are allowed.
+pub fn restore(
+  layout: Layout,
+  passages: [Pair],
+  entrance: Cell,
+  exit: Cell,
+  walls: [Pair] = [],
+) -> Maze fails Refusal {
+  doors = Doors { entrances: [entrance], exits: [exit] }
+  _ = check_pairs(layout, Fixed { walls, passages }, doors)
+  open = Passages.of(layout.cell_count, passages)
+  survey = Survey.of(open, exit)
+  if not survey.reaches_all() {
+    shut = layout.borders.filter(((a, b)) => not open.is_open(a, b))
+    cut_off = find_cut_off(layout, Fixed { walls: shut }, shut) else panic("no cell is cut off")
+    fail :cut_off(cut_off)
+  }
+
+  loop_count = layout.borders.count(((a, b)) => open.is_open(a, b)) - (layout.cell_count - 1)
+  solution = solve(open, survey, entrance)
+
+  // With no loops it's a tree, and its doors allow just the one route.
+  proof count_tells_tree(layout, survey, open)
+  prove if loop_count == 0 { is_perfect(open) and is_best_pair(solution, open, doors) } by {
+    tree_is_perfect(survey, open)
+    prove has_one_route(open, entrance, exit)
+  }
+
+  Maze { layout, fixed: Fixed { walls }, doors, solution, loop_count, open }
+}
+
 // Opens walls at dead ends, in a random order. Each adds one loop, and this returns how many it
 // added. It stops after `max_loops`, or once no more than `leave` dead ends are left. A dead end
 // stays if it has no wall that may be opened.
 //
-// A loop may be a shortcut between the entrance and the exit. If the maze was carved with doors,
+// A loop may be a shortcut between the entrance and the exit. If the maze has doors,
 // they stay where they are. Otherwise it suggests new ones, but only if it adds loops and some cell
 // is then farther from one of them than the other is. Either way, no cell is farther from the exit
 // than the entrance is, but another two may be farther apart.

@@ -1,6 +1,6 @@
 // How many passages are open, and proofs about that. None of this is compiled.
 
-import ./layout { Cell, Layout, lists }
+import ./layout { Cell, Layout, Pair, lists }
 import ./passages { Passages, has_no_repeats }
 import ./survey { Survey }
 import ./trees { is_tree }
@@ -28,7 +28,8 @@ spec fn is_stepped_over(survey: Survey, cells: Int, a: Int, b: Int) -> Bool {
 
 // Each cell but the goal steps across a border of its own.
 proof fn count_steps(layout: Layout, survey: Survey, passages: Passages, cells: Int) {
-  require is_tree(survey, passages), 0 <= cells <= passages.exits.size
+  require survey.describes(passages), every distance in survey.distances { distance >= 0 }
+  require 0 <= cells <= passages.exits.size
   require every a: Cell {
     every b: Cell {
       if passages.joins(a, b) { lists(layout.borders, a, b) }
@@ -66,23 +67,39 @@ proof fn count_steps(layout: Layout, survey: Survey, passages: Passages, cells: 
   }
 }
 
-// A maze with no loops has one passage fewer than it has cells.
-pub proof fn count_tree(layout: Layout, survey: Survey, passages: Passages) {
-  require is_tree(survey, passages), passages.exits.size == layout.cell_count
+// It takes one passage fewer than there are cells to join them all, and any more make a loop.
+pub proof fn count_tells_tree(layout: Layout, survey: Survey, passages: Passages) {
+  require survey.describes(passages), every distance in survey.distances { distance >= 0 }
+  require passages.exits.size == layout.cell_count
   require every a: Cell {
     every b: Cell {
       if passages.joins(a, b) { lists(layout.borders, a, b) }
     }
   }
 
-  claim count_open(layout, passages) == layout.cell_count - 1
+  claim count_open(layout, passages) >= layout.cell_count - 1
+  claim (count_open(layout, passages) == layout.cell_count - 1) == is_tree(survey, passages)
 
   count_steps(layout, survey, passages, layout.cell_count)
-  count_same(
+  count_more(
     layout.borders,
     ((a, b)) => passages.joins(a, b),
     ((a, b)) => is_stepped_over(survey, layout.cell_count, a, b),
   )
+}
+
+// A looser test counts at least as many pairs, and the same number only if it agrees on them all.
+proof fn count_more(pairs: [Pair], loose: fn(Pair) -> Bool, strict: fn(Pair) -> Bool) {
+  require every pair in pairs {
+    if strict(pair) { loose(pair) }
+  }
+
+  claim pairs.count(loose) >= pairs.count(strict)
+  claim (pairs.count(loose) == pairs.count(strict))
+    == every pair in pairs { loose(pair) == strict(pair) }
+  decreases pairs.size
+
+  if pairs.size > 0 { count_more(pairs[..pairs.size - 1], loose, strict) }
 }
 
 // Counting some of a cell's exits is the same as counting among all cells, so their order can't

@@ -31,7 +31,8 @@ pub type Refusal =
   | no_exit
 
 // The layout falls into parts that no passage can join. `cells` is all but the largest part, and
-// `walls` has the fixed walls between parts, which is none if the parts don't touch at all.
+// `walls` has the fixed walls between parts, which is none if the parts don't touch at all. In a
+// maze that's being restored, every border that isn't a passage counts as one of those walls.
 pub data CutOff { cells: List<Cell>, walls: List<Pair> }
 
 // Returns the cells that are responsible, in ascending order.
@@ -208,7 +209,7 @@ fn find_loop(layout: Layout, passages: [Pair]) -> List<Cell>? {
 }
 
 // `walls` is the fixed walls, once they've been tidied.
-fn find_cut_off(layout: Layout, fixed: Fixed, walls: [Pair]) -> CutOff? {
+pub fn find_cut_off(layout: Layout, fixed: Fixed, walls: [Pair]) -> CutOff? {
   proved require every a: Cell {
     every b: Cell { lists(walls, a, b) == lists(fixed.walls, a, b) }
   }

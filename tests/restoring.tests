@@ -1,13 +1,12 @@
-import mazes { Doors, Fixed, Grid, Maze, Pair, Style, carve }
+import mazes { CutOff, Doors, Fixed, Grid, Maze, Pair, Solution, Style, carve, restore }
 import random { Rng }
 import ./loops { Round }
 import ./model { Request, Sketch, draw_doors }
-import ./samples { on_rim }
+import ./samples { along, on_rim }
 
 fn check_brought_back(maze: Maze, passages: [Pair]) {
-  var rng = random.new(1)
-  doors = Doors { entrances: [maze.solution.entrance], exits: [maze.solution.exit] }
-  back = carve(maze.layout, :merging, edit rng, Fixed { walls: maze.fixed.walls, passages }, doors)
+  (entrance, exit) = (maze.solution.entrance, maze.solution.exit)
+  back = restore(maze.layout, passages, entrance, exit, maze.fixed.walls)
   expect back.passages() == maze.passages() and back.walls() == maze.walls()
   expect back.dead_ends() == maze.dead_ends() and back.loop_count == maze.loop_count
   expect back.solution == maze.solution
@@ -57,4 +56,41 @@ test "any maze comes back, whatever has been done to it" (
   }
 
   check_brought_back(maze, jumble(maze.passages(), edit rng))
+}
+
+// 0 - 1 - 2
+// #       |
+// 3 - 4 - 5
+// |   |   |
+// 6 - 7 - 8
+test "a maze that's brought back keeps its doors and fixed walls when a room is opened" {
+  layout = Grid.square(3, 3).layout
+  passages = along([0, 1, 2, 5, 8, 7, 6, 3, 4]) + [(4, 5), (4, 7)]
+  var maze = restore(layout, passages, 0, 3, walls: [(0, 3)])
+  expect maze.walls() == [(0, 3), (1, 4)] and maze.passages().size == 10 and maze.loop_count == 2
+  expect maze.doors == Doors { entrances: [0], exits: [3] }
+  expect maze.solution
+    == Solution { entrance: 0, exit: 3, route: [0, 1, 2, 5, 4, 3], wrong_turns: [0, 0, 0, 1, 1, 0] }
+
+  expect maze.open_room([0, 1, 3, 4]) == [(1, 4)]
+  expect maze.loop_count == 3 and maze.solution.route == [0, 1, 4, 3]
+
+  var rng = random.new(each(0..3))
+  expect carve(layout, each(Style.all), edit rng, Fixed { passages }) fails :passage_loop(_)
+}
+
+test "saved passages are refused with the cells responsible" {
+  layout = Grid.square(3, 2).layout
+  too_few: List<Pair> = [(0, 1), (1, 4), (3, 4), (0, 3), (2, 5)]
+  expect restore(layout, too_few, 0, 4) fails :cut_off(CutOff {
+    cells: [2, 5],
+    walls: [(1, 2), (4, 5)],
+  })
+
+  passages = too_few + [(1, 2)]
+  maze = restore(layout, passages, 0, 4)
+  expect maze.loop_count == 1 and maze.solution.route == [0, 1, 4]
+  expect restore(layout, passages, 0, 6) fails :unknown_cells([6])
+  expect restore(layout, passages + [(0, 4)], 0, 4) fails :not_touching([(0, 4)])
+  expect restore(layout, passages, 0, 4, walls: [(2, 1)]) fails :wall_and_passage([(1, 2)])
 }
