@@ -11,9 +11,9 @@ import ./core/impossible { is_impossible, meets }
 import ./core/layout as layouts { is_ascending, lists }
 import ./core/loops { open_dead_ends }
 import ./core/passages { Passages }
-import ./core/reasons { explains }
+import ./core/reasons { explains, explains_saved, shuts_all_but }
 import ./core/rooms { open_walls_among }
-import ./core/routes { are_mutually_farthest, has_one_route, is_longest, is_perfect }
+import ./core/routes { are_mutually_farthest, has_one_route, is_longest, is_perfect, is_within }
 import ./core/shapes
 import ./core/solution as solving {
   has_no_new_way, is_best_pair, is_far_apart, route_stays, solve, solve_again, solves,
@@ -21,7 +21,7 @@ import ./core/solution as solving {
 }
 import ./core/styles
 import ./core/survey { Survey }
-import ./core/trees { tree_is_perfect }
+import ./core/trees { measures_walks, tree_is_perfect }
 
 pub type Cell = layouts.Cell
 pub type Pair = layouts.Pair
@@ -134,18 +134,48 @@ pub fn restore(
   exit: Cell,
   walls: [Pair] = [],
 ) -> Maze fails Refusal {
+  spec ends = Doors { entrances: [entrance], exits: [exit] }
+
+  claim if succeeds {
+    result.layout == layout
+      and result.fixed == Fixed { walls }
+      and result.doors == ends
+      and result.solution.entrance == entrance
+      and result.solution.exit == exit
+  }
+
+  claim if succeeds {
+    every a: Cell {
+      every b: Cell { result.open.joins(a, b) == lists(passages, a, b) }
+    }
+  }
+
+  claim if succeeds {
+    every cell in 0..layout.cell_count {
+      any steps: Int { is_within(result.open, cell, exit, steps) }
+    }
+  }
+
+  claim if fails refusal {
+    explains_saved(refusal, layout, Fixed { walls, passages }, ends)
+  }
+
   doors = Doors { entrances: [entrance], exits: [exit] }
   _ = check_pairs(layout, Fixed { walls, passages }, doors)
   open = Passages.of(layout.cell_count, passages)
   survey = Survey.of(open, exit)
   if not survey.reaches_all() {
-    shut = layout.borders.filter(((a, b)) => not open.is_open(a, b))
-    cut_off = find_cut_off(layout, Fixed { walls: shut }, shut) else panic("no cell is cut off")
+    shut = Fixed { walls: layout.borders.filter(((a, b)) => not open.is_open(a, b)) }
+    cut_off = find_cut_off(layout, shut, shut.walls) else panic("no cell is cut off")
+    prove shuts_all_but(shut, layout, passages)
     fail :cut_off(cut_off)
   }
 
   loop_count = layout.borders.count(((a, b)) => open.is_open(a, b)) - (layout.cell_count - 1)
   solution = solve(open, survey, entrance)
+
+  proof measures_walks(survey, open)
+  prove every cell in 0..layout.cell_count { is_within(open, cell, exit, survey.distances[cell]) }
 
   // With no loops it's a tree, and its doors allow just the one route.
   proof count_tells_tree(layout, survey, open)

@@ -33,6 +33,26 @@ pub spec fn explains(refusal: Refusal, layout: Layout, fixed: Fixed, doors: Door
   }
 }
 
+// The same for a maze that was saved. It may have loops, and only its own passages join its cells.
+pub spec fn explains_saved(refusal: Refusal, layout: Layout, saved: Fixed, doors: Doors) -> Bool {
+  match refusal {
+    :unknown_cells(_) | :not_touching(_) | :wall_and_passage(_) =>
+      explains(refusal, layout, saved, doors)
+    :cut_off(cut_off) => any shut: Fixed {
+      shuts_all_but(shut, layout, saved.passages) and is_cut_off(layout, shut, cut_off)
+    }
+    :passage_loop(_) | :no_entrance | :no_exit => false
+  }
+}
+
+pub spec fn shuts_all_but(fixed: Fixed, layout: Layout, passages: [Pair]) -> Bool {
+  every a: Cell {
+    every b: Cell {
+      lists(fixed.walls, a, b) == (lists(layout.borders, a, b) and not lists(passages, a, b))
+    }
+  }
+}
+
 // Whether these pairs lead round three or more different cells, and back to the first.
 pub spec fn is_loop(pairs: [Pair], cells: [Int]) -> Bool {
   cells.size >= 3

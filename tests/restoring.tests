@@ -1,7 +1,8 @@
 import mazes { CutOff, Doors, Fixed, Grid, Maze, Pair, Solution, Style, carve, restore }
 import random { Rng }
-import ./loops { Round }
-import ./model { Request, Sketch, draw_doors }
+import ./carving { check_cut_off, find_slip, tidy }
+import ./loops { Round, remove_and_check }
+import ./model { Request, Sketch, check_solution, draw_doors, joins, reachable, tiny_requests }
 import ./samples { along, on_rim }
 
 fn check_brought_back(maze: Maze, passages: [Pair]) {
@@ -93,4 +94,58 @@ test "saved passages are refused with the cells responsible" {
   expect restore(layout, passages, 0, 6) fails :unknown_cells([6])
   expect restore(layout, passages + [(0, 4)], 0, 4) fails :not_touching([(0, 4)])
   expect restore(layout, passages, 0, 4, walls: [(2, 1)]) fails :wall_and_passage([(1, 2)])
+}
+
+// The request's fixed passages are the saved ones. If they come back, this adds some loops too.
+fn restore_and_check(saved: Request, entrance: Int, exit: Int, edit rng: Rng) {
+  request = Request { ..saved, doors: Doors { entrances: [entrance], exits: [exit] } }
+  (layout, passages) = (request.layout(), tidy(request.fixed.passages))
+  var maze = restore(
+    layout, request.fixed.passages, entrance, exit, request.fixed.walls,
+  ) catch refusal {
+    if find_slip(request) is some((slip, cells)) {
+      expect refusal == slip and refusal.cells() == cells
+    } else {
+      walls = request.touching.filter(((a, b)) => not joins(passages, a, b))
+      check_cut_off(Request { ..request, fixed: Fixed { walls } }, refusal)
+    }
+
+    return
+  }
+
+  expect find_slip(request) is none and reachable(passages, 0).size == request.cell_count
+  expect maze.passages() == passages and maze.loop_count == passages.size - (request.cell_count - 1)
+  expect maze.solution.entrance == entrance and maze.solution.exit == exit
+  check_solution(passages, request.cell_count, maze.solution)
+
+  round = Round { max_loops: 2, leave: 0, keep_solution: rng.chance(0.5) }
+  remove_and_check(request, edit maze, round, edit rng)
+}
+
+test "any passages on four cells come back, unless they leave cells cut off" {
+  var rng = random.new(1)
+  for request in tiny_requests() {
+    restore_and_check(request, rng.below(4), rng.below(4), edit rng)
+  }
+}
+
+test "saved passages with slips in them come back, or are refused for the first reason that applies" {
+  var rng = random.new(1)
+  for seed in 0..3_000 {
+    var request = Sketch { seed: u32(seed), cell_count: u8(rng.between(1, 10)) }.request()
+    request.fixed.passages = jumble(request.free_borders().filter(_ => rng.chance(0.8)), edit rng)
+
+    var cells = List.filled_by(request.cell_count, cell => cell)
+    if rng.chance(0.2) {
+      cells += [-1, request.cell_count, Int.min_value(), Int.max_value()]
+    }
+
+    picked = List.filled_by(4, _ => cells[rng.below(cells.size)])
+    if rng.chance(0.5) {
+      edit pairs = if rng.chance(0.5) { request.fixed.walls } else { request.fixed.passages }
+      pairs.push((picked[0], picked[1]))
+    }
+
+    restore_and_check(request, picked[2], picked[3], edit rng)
+  }
 }
