@@ -2,8 +2,8 @@
 A Stet package that carves mazes through any set of adjoining cells. It keeps the walls and passages
 that you fix, can add loops and open rooms, and suggests an entrance and an exit among the cells
 that you allow, with the solution and its wrong turns. It uses no ports, so you pass in the random
-numbers. A seed need not give the same maze in later versions, so save the passages of a maze that
-you want to keep.
+numbers. A seed need not give the same maze in later versions, so [save](#keeping-a-maze) the
+passages and the ends of a maze that you want to keep.
 
 Add it to your program with `stet add PATH/TO/mazes puzzles/mazes`.
 
@@ -155,6 +155,41 @@ fn main() {
 A room of a million cells takes less than half a second. Each call looks over the whole maze,
 however small the room is.
 
+## Keeping a maze
+Save its passages, its entrance, its exit and any fixed walls. `restore` brings it back on the same
+layout, with its loops and rooms, and takes no random numbers.
+
+```stet
+import puzzles/mazes { Fixed, Grid, carve, restore }
+import random
+
+fn main() {
+  layout = Grid.square(12, 8).layout
+  var rng = random.new(2027)
+  var maze = carve(layout, :merging, edit rng, Fixed { walls: [(0, 1)] })
+  _ = maze.open_room([41, 42, 53, 54])
+
+  // These are plain numbers, so save them however you like.
+  (passages, walls) = (maze.passages(), maze.fixed.walls)
+  (entrance, exit) = (maze.solution.entrance, maze.solution.exit)
+
+  var back = restore(layout, passages, entrance, exit, walls)
+  Console.print("{back.solution == maze.solution}")  // true
+  _ = back.remove_dead_ends(edit rng, max_loops: 3)
+}
+```
+
+- Order and repeats don't matter, and `walls` is optional. Give it just the walls that should stay
+  fixed: with all of `maze.walls()`, no later loop or room could open anything.
+- Each passage beyond those needed to join the cells counts as a loop.
+- The two ends are its doors, so later loops and rooms don't move them, even if the maze had no doors
+  when you saved it.
+- It fails with the `Refusal` `unknown_cells`, `not_touching`, `wall_and_passage` or `cut_off`, as
+  `carve` would. `cut_off` is for cells that your passages don't reach, and has all the walls between
+  the parts, fixed or not.
+
+A million cells come back in about half a second.
+
 ## What's proved
 These hold in any maze that the package returns, for every layout, style and run of random numbers.
 Each wall that a room opens counts as a loop.
@@ -199,6 +234,10 @@ Whenever `carve` or `fixed.check` refuses a request:
   none from the largest part.
 - None of the random numbers were used.
 
+A maze that `restore` returns has exactly the passages, entrance, exit and fixed walls that you gave,
+and every cell leads to its exit. When `restore` refuses, the reason is true and names all of its
+cases, as above, and is never a loop.
+
 `Layout.new` is proved to make just the given pairs of different cells touch, and to refuse only an
 unknown cell, no cells, or too many cells or pairs. `Layout.touches` is proved to say which touch.
 
@@ -213,6 +252,7 @@ It's proved that a maze which passes that check has the rule.
 - That every request ends in a maze or a refusal, and that `fixed.check` passes only those that can
   be met. Every request on four cells is compared with a search of all possible mazes, and thousands
   of larger ones with a slow model.
+- That `restore` ends in a maze or a refusal, and that any maze which the package made comes back.
 - Which reason is given when several apply, which of two equal parts counts as the largest, and the
   order of a refusal's lists.
 - Each style's odds. On four small requests, three of them with fixed walls or passages, `carve`

@@ -1,6 +1,6 @@
-// Opens rooms in large mazes, and prints how long that took.
+// Opens rooms in large mazes and brings those back, and prints how long that took.
 
-import mazes { Circle, Grid, Layout, Pair, Style, carve }
+import mazes { Circle, Grid, Layout, Maze, Pair, Style, carve, restore }
 import random
 
 // Opens a room of every cell. Returns how many walls it opened, and how long it took with carving.
@@ -16,7 +16,18 @@ fn open_all(name: Str, layout: Layout, style: Style) -> (Int, Duration) {
   if maze.loop_count != opened.size { panic("{name}: wrong count of loops") }
   times = "carved in {(carved - started).ms()} ms, room in {(finished - carved).ms()} ms"
   Console.print("{name}, {style}: {times}")
+  if style == :merging { bring_back(name, maze) }
   (opened.size, finished - started)
+}
+
+fn bring_back(name: Str, maze: Maze) {
+  passages = maze.passages().reversed()
+  started = Clock.monotonic()
+  back = restore(maze.layout, passages, maze.solution.entrance, maze.solution.exit)
+  Console.print("{name}: brought back in {(Clock.monotonic() - started).ms()} ms")
+  if back.solution != maze.solution or back.loop_count != maze.loop_count {
+    panic("{name}: another maze came back")
+  }
 }
 
 fn all_touching(cell_count: Int) -> Layout {
