@@ -6,7 +6,7 @@ import random
 fn on_rim(grid: Grid) -> Doors { Doors { entrances: grid.rim(), exits: grid.rim() } }
 
 // Spreads out from the entrance a step at a time, counting the shortest ways to each cell.
-fn is_only_shortest_way(maze: Maze) -> Bool {
+pub fn is_only_shortest_way(maze: Maze) -> Bool {
   solution = maze.solution
   var seen = Set.of([solution.entrance]), ways = Map.of_pairs([(solution.entrance, 1)])
   for _ in 0..solution.steps() {

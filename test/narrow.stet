@@ -1,0 +1,91 @@
+// Keeps the solution in large mazes that have long, narrow parts, and prints how long that took.
+
+import mazes { Cell, Doors, Fixed, Grid, Layout, Maze, Pair, Style, carve }
+import random
+import ./doors { is_only_shortest_way }
+
+type Shape { name: Text, layout: Layout, fixed: Fixed = Fixed {}, doors: Doors = Doors {} }
+
+fn between(entrance: Cell, exit: Cell) -> Doors { Doors { entrances: [entrance], exits: [exit] } }
+
+// Fixed walls make one lane, 5 cells wide, that winds to and fro. The exit is halfway along.
+fn lane(size: Int) -> Shape {
+  grid = Grid.square(size, size)
+  var walls = List<Pair>()
+  for row in 4..size - 1 by 5 {
+    first = if row % 10 == 4 { 0 } else { 5 }
+    for column in first..first + size - 5 {
+      walls.push((grid.cell(column, row), grid.cell(column, row + 1)))
+    }
+  }
+
+  doors = between(0, grid.cell(size / 2, size / 2))
+  Shape { name: "a lane of {size} by {size}", layout: grid.layout, fixed: Fixed { walls }, doors }
+}
+
+fn strip() -> Shape {
+  Shape { name: "a strip", layout: Grid.square(100_000, 3).layout, doors: between(0, 50_000) }
+}
+
+fn cross() -> Shape {
+  var cells = List<(Int, Int)>()
+  for along in -25_000..25_005 {
+    for across in 0..5 {
+      cells.push((along, across))
+      if not 0 <= along < 5 { cells.push((across, along)) }
+    }
+  }
+
+  Shape { name: "a cross", layout: Layout.of(cells, ((x, y)) => [(x + 1, y), (x, y + 1)]) }
+}
+
+fn distances_from(maze: Maze, start: Cell) -> List<Int> {
+  var distances = List.filled(maze.layout.cell_count, -1), queue = Deque<Cell>()
+  distances[start] = 0
+  queue.push_back(start)
+  while queue.pop_front() is some(cell) {
+    for other in maze.neighbors(cell) {
+      if distances[other] >= 0 { continue }
+      distances[other] = distances[cell] + 1
+      queue.push_back(other)
+    }
+  }
+
+  distances
+}
+
+// Whether some dead end has a wall that isn't fixed, and would only give a longer way.
+fn has_needless_dead_end(maze: Maze) -> Bool {
+  from_entrance = distances_from(maze, maze.solution.entrance)
+  from_exit = distances_from(maze, maze.solution.exit)
+  fixed = Set.of(maze.fixed.walls)
+  maze.walls().any(((a, b)) => {
+    steps = 1 + min(from_entrance[a] + from_exit[b], from_entrance[b] + from_exit[a])
+    (maze.neighbors(a).size == 1 or maze.neighbors(b).size == 1)
+      and not fixed.has((a, b))
+      and steps > maze.solution.steps()
+  })
+}
+
+fn keep_solution(shape: Shape, style: Style, limit: Duration) {
+  name = "{shape.name}, {style}"
+  var rng = random.new(1)
+  started = Clock.monotonic()
+  var maze = carve(shape.layout, style, edit rng, shape.fixed, shape.doors)
+  route = copy maze.solution.route
+  loops = maze.remove_dead_ends(edit rng, keep_solution: true)
+  took = Clock.monotonic() - started
+
+  Console.print("{name}: {loops} loops that keep the solution, in {took.ms()} ms")
+  if maze.solution.route != route { panic("{name}: the solution changed") }
+  if not is_only_shortest_way(maze) { panic("{name}: another way is as short") }
+  if has_needless_dead_end(maze) { panic("{name}: a dead end could have been removed") }
+  if took >= limit { panic("{name}: that's too slow") }
+}
+
+fn main() {
+  keep_solution(lane(500), :merging, 5s)
+  keep_solution(strip(), :merging, 5s)
+  keep_solution(cross(), :merging, 10s)
+  keep_solution(lane(1_000), :merging, 10s)
+}
