@@ -1,7 +1,7 @@
 // Keeps the solution in large mazes that have long, narrow parts, and prints how long that took.
 
 import mazes { Cell, Doors, Fixed, Grid, Layout, Maze, Pair, Style, carve }
-import random
+import random { Rng }
 import ./doors { is_only_shortest_way }
 
 type Shape { name: Text, layout: Layout, fixed: Fixed = Fixed {}, doors: Doors = Doors {} }
@@ -37,6 +37,35 @@ fn cross() -> Shape {
   }
 
   Shape { name: "a cross", layout: Layout.of(cells, ((x, y)) => [(x + 1, y), (x, y + 1)]) }
+}
+
+// Corridors of any width, and a few halls. Each begins beside a row of an earlier one, so they
+// branch, but never meet again. Either door may be anywhere, or left out.
+fn draw_branches(seed: Int) -> Shape {
+  var rng = random.new(seed), touching = List<Pair>(), cell_count = 0
+  while cell_count < 300_000 {
+    width = if rng.chance(0.2) { rng.between(50, 200) } else { rng.between(2, 10) }
+    length = rng.between(10_000, 150_000) / width
+    part = if rng.chance(0.5) { Grid.square(width, length) } else { Grid.hexagonal(width, length) }
+    for (a, b) in part.layout.borders { touching.push((cell_count + a, cell_count + b)) }
+    if cell_count > 1 {
+      beside = rng.below(cell_count - 1)
+      touching.extend([(beside, cell_count), (beside + 1, cell_count + 1)])
+    }
+
+    cell_count += part.layout.cell_count
+  }
+
+  doors = Doors {
+    entrances: draw_door(cell_count, edit rng),
+    exits: draw_door(cell_count, edit rng),
+  }
+
+  Shape { name: "branches {seed}", layout: Layout.new(cell_count, touching), doors }
+}
+
+fn draw_door(cell_count: Int, edit rng: Rng) -> List<Cell>? {
+  if rng.chance(0.3) { none } else { [rng.below(cell_count)] }
 }
 
 fn distances_from(maze: Maze, start: Cell) -> List<Int> {
@@ -84,6 +113,11 @@ fn keep_solution(shape: Shape, style: Style, limit: Duration) {
 }
 
 fn main() {
+  // Loop-erased walking is left out, since it's slow to carve these.
+  for seed in 0..12 {
+    keep_solution(draw_branches(seed), if seed % 3 == 0 { :backtracking } else { :merging }, 5s)
+  }
+
   keep_solution(lane(500), :merging, 5s)
   keep_solution(strip(), :merging, 5s)
   keep_solution(cross(), :merging, 10s)
