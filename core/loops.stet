@@ -37,7 +37,9 @@ pub fn open_dead_ends(
   ways_out = ways_out_of_dead_ends(passages, fixed.openable(layout))
   var dead_ends = passages.dead_ends(), opened = 0
   var remaining = dead_ends.size
-  var shortcuts = kept.map(solution => Shortcuts.of(passages, solution))
+
+  // A corridor costs about the square of the margin, so this one costs no more than a survey.
+  var shortcuts = kept.map(solution => Shortcuts.of(passages, solution, layout.cell_count.isqrt()))
   rng.shuffle(edit dead_ends)
   for cell in dead_ends {
     // `opened` counts the passages that are new, and no passage has been shut.
@@ -59,6 +61,10 @@ pub fn open_dead_ends(
 
     if opened == max_loops or remaining <= leave { break }
     if not passages.is_dead_end(cell) { continue }
+
+    if kept is some(solution) and edit shortcuts is some(known) {
+      known.resolve(passages, solution, cell, ways_out[cell])
+    }
 
     // Loops only bring cells nearer, so a dead end that has no choices now never will have.
     choices = harmless_ways_out(shortcuts, cell, ways_out[cell])
