@@ -1,11 +1,5 @@
 # Notes
 
-## Open questions about the spec
-- **What should a room do with a fixed wall between two of its cells?** The owner asked that all the
-  walls between a room's cells be opened, but rule 2 says that a fixed wall stays shut. Here rule 2
-  wins: that wall stays, it isn't among those that I'm told were opened, and the rest of the room is
-  opened. The room could be refused instead, or rule 2 could make an exception for rooms.
-
 ## Rules that must always hold
 1. Before loops are added, exactly one route joins any two cells.
 2. A wall that I fixed stays shut and a passage that I fixed stays open, whatever doors, loops and
