@@ -113,8 +113,20 @@ seconds, and twice the length takes four times as long. It's also slow between l
 several long corridors join. Use another style for those.
 
 Doors add about a third to the time of carving. Removing all dead ends while keeping the solution
-takes about 0.1 seconds on 300 by 300 squares, and 2 to 10 on a million. It's slower where a long,
-narrow part lies beyond a door: 100,000 by 3 squares, with the exit halfway along, take up to 15.
+takes about 0.1 seconds on 300 by 300 squares, and 2 to 10 on a million. Long, narrow parts that lead
+nowhere are quick: a lane 5 cells wide that winds through a million squares takes under 2 seconds.
+
+It's slower where a wall that's far from the solution could still be a shortcut, as when long
+corridors form a ring, or a lane is wide enough for long side branches to meet. Those times vary
+greatly with the doors and the style. These are in seconds, with seed 1:
+
+| Layout | Cells | Merging | Backtracking |
+|-|-|-|-|
+| A square frame 5 wide, with sides of 25,000, and doors at the two ends of one side | 500,000 | 19 | 13 |
+| The same, with no doors, or doors at opposite corners | 500,000 | 0.4 | 0.2 |
+| Streets 5 wide, around 2 by 2 blocks with sides of 10,000, and no doors | 600,000 | 9 | 5 |
+| Streets 5 wide, around 10 by 10 blocks with sides of 1,000, and no doors | 1,100,000 | 62 | 10 |
+| A lane 100 wide that winds through 1,000 by 1,000 squares, with the exit halfway | 1,000,000 | 1.4 | 10 |
 
 ## Rooms
 `maze.open_room(cells)` makes a clearing for a picture, a title or a treasure, on any layout.

@@ -38,7 +38,8 @@ pub fn open_dead_ends(
   var dead_ends = passages.dead_ends(), opened = 0
   var remaining = dead_ends.size
 
-  // A corridor costs about the square of the margin, so this one costs no more than a survey.
+  // Updating a corridor costs about the square of the margin, so this makes it as cheap as a
+  // survey.
   var shortcuts = kept.map(solution => Shortcuts.of(passages, solution, layout.cell_count.isqrt()))
   rng.shuffle(edit dead_ends)
   for cell in dead_ends {
