@@ -13,7 +13,7 @@ import ./core/loops { open_dead_ends }
 import ./core/passages { Passages }
 import ./core/reasons { explains, explains_saved, shuts_all_but }
 import ./core/rooms { open_walls_among }
-import ./core/routes { are_mutually_farthest, has_one_route, is_longest, is_perfect, is_within }
+import ./core/routes { are_mutually_farthest, is_longest, is_perfect, is_within }
 import ./core/shapes
 import ./core/solution as solving {
   has_no_new_way, is_best_pair, is_far_apart, route_stays, solve, solve_again, solves,
@@ -181,7 +181,6 @@ pub fn restore(
   proof count_tells_tree(layout, survey, open)
   prove if loop_count == 0 { is_perfect(open) and is_best_pair(solution, open, doors) } by {
     tree_is_perfect(survey, open)
-    prove has_one_route(open, entrance, exit)
   }
 
   Maze { layout, fixed: Fixed { walls }, doors, solution, loop_count, open }

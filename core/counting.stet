@@ -43,6 +43,8 @@ proof fn count_steps(layout: Layout, survey: Survey, passages: Passages, cells: 
   if cells > 0 {
     cell = cells - 1
     count_steps(layout, survey, passages, cell)
+
+    // The goal takes no step. Any other cell steps over one border, which no other cell steps over.
     if cell == survey.goal {
       count_same(
         layout.borders,
@@ -115,6 +117,8 @@ pub proof fn count_exits(passages: Passages, cell: Int, is_counted: fn(Int) -> B
 
   (exits, cells) = (passages.exits[cell], range_list(0, passages.exits.size))
   count_among(exits, passages.exits.size, is_counted)
+
+  // Only exits are counted, so asking that of each cell changes nothing.
   count_same(cells, is_counted, other => exits.has(other) and is_counted(other))
 }
 

@@ -234,7 +234,6 @@ pub fn find_cut_off(layout: Layout, fixed: Fixed, walls: [Pair]) -> CutOff? {
     part_size(layout, fixed, cell) == parts.count(part => part == parts[cell])
   }
 
-  prove is_all_but(layout, fixed, cells, main)
   prove is_in_largest_part(layout, fixed, main)
   CutOff { cells, walls: walls.filter(((a, b)) => parts[a] != parts[b]) }
 }

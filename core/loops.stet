@@ -38,8 +38,7 @@ pub fn open_dead_ends(
   var dead_ends = passages.dead_ends(), opened = 0
   var remaining = dead_ends.size
 
-  // Updating a corridor costs about the square of the margin, so this makes it as cheap as a
-  // survey.
+  // A corridor's updates cost about the square of the margin, which is here as much as one survey.
   var shortcuts = kept.map(solution => Shortcuts.of(passages, solution, layout.cell_count.isqrt()))
   rng.shuffle(edit dead_ends)
   for cell in dead_ends {

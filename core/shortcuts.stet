@@ -152,8 +152,6 @@ fn shorten(edit distances: List<Distance>, passages: Passages, a: Cell, b: Cell)
   distances[far] = distances[far].by_way_of(distances[near])
   var queue: List<Cell> = [far], at = 0
   while at < queue.size {
-    invariant distances.size == passages.exits.size and 0 <= at <= queue.size
-
     // Only a cell that's waiting in the queue can have a neighbor that's too far.
     invariant every c in 0..distances.size {
       is_settled(distances, passages, c) or any i in at..queue.size { queue[i] == c }

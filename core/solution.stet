@@ -264,7 +264,6 @@ pub proof fn route_stays(earlier: Solution, later: Solution, before: Passages, a
 
   (first, second) = (Trail { cells: earlier.route }, Trail { cells: later.route })
   prove is_route(after, first.cells, earlier.entrance, earlier.exit)
-  prove is_route(before, second.cells, earlier.entrance, earlier.exit)
   same_cells(first.cells, second.cells, first.cells.size)
 }
 

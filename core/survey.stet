@@ -79,14 +79,8 @@ pub fn Survey.of(passages: Passages, goal: Cell) -> Survey {
 
       invariant every i in 0..at { is_explored(passages, distances, next, frontier[i]) }
 
-      spec before = distances
-      spec next_before = next
       for exit, other in passages.exits[cell] {
         invariant leads_to_goal(goal, distances, next) and distances.size == passages.exits.size
-        invariant every c, d in distances {
-          (d == before[c] and next[c] <= next_before[c])
-            or (before[c] == unreached and d == distance + 1)
-        }
 
         invariant every neighbor in passages.exits[cell][..exit] {
           distances[neighbor] >= 0 and (distances[neighbor], next[neighbor]) <= (distance + 1, cell)

@@ -49,7 +49,6 @@ proof fn tree_route_is_route(survey: Survey, passages: Passages, from: Int, to: 
       tree_route_is_route(survey, passages, survey.next[from], to)
     } else {
       tree_route_is_route(survey, passages, from, survey.next[to])
-      prove passages.joins(survey.next[to], to)
     }
   }
 }
