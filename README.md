@@ -118,15 +118,16 @@ nowhere are quick: a lane 5 cells wide that winds through a million squares take
 
 It's slower where a wall that's far from the solution could still be a shortcut, as when long
 corridors form a ring, or a lane is wide enough for long side branches to meet. Those times vary
-greatly with the doors and the style. These are in seconds, with seed 1:
+greatly with the doors, the style and the seed, so if one seed is slow, another may be quick. These
+are the least and the most that were measured over five seeds, in seconds:
 
 | Layout | Cells | Merging | Backtracking |
 |-|-|-|-|
-| A square frame 5 wide, with sides of 25,000, and doors at the two ends of one side | 500,000 | 19 | 13 |
-| The same, with no doors, or doors at opposite corners | 500,000 | 0.4 | 0.2 |
-| Streets 5 wide, around 2 by 2 blocks with sides of 10,000, and no doors | 600,000 | 9 | 5 |
-| Streets 5 wide, around 10 by 10 blocks with sides of 1,000, and no doors | 1,100,000 | 62 | 10 |
-| A lane 100 wide that winds through 1,000 by 1,000 squares, with the exit halfway | 1,000,000 | 1.4 | 10 |
+| A square frame 5 wide, with sides of 25,000, and doors at the two ends of one side | 500,000 | 0.3 to 28 | 0.1 to 13 |
+| The same, with no doors, or doors at opposite corners | 500,000 | 0.2 to 0.6 | 0.1 to 0.2 |
+| Streets 5 wide, around 2 by 2 blocks with sides of 10,000, and no doors | 600,000 | 0.4 to 43 | 0.1 to 5 |
+| Streets 5 wide, around 10 by 10 blocks with sides of 1,000, and no doors | 1,100,000 | 34 to 73 | 9 to 46 |
+| A lane 100 wide that winds through 1,000 by 1,000 squares, with the exit halfway | 1,000,000 | 1 to 2 | 5 to 18 |
 
 ## Rooms
 `maze.open_room(cells)` makes a clearing for a picture, a title or a treasure, on any layout.
