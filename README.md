@@ -35,7 +35,8 @@ demo/ draws a solved maze on each built-in layout, with gaps in the outer wall f
 `stet run demo/main.stet -- 7 > mazes.svg`.
 
 ## Layouts
-Cells are numbered from 0, and a border is a pair of cells that touch.
+Cells are numbered from 0, and a border is a pair of cells that touch. In any list of pairs that you
+give, a pair may be repeated or either way round, and their order doesn't matter.
 
 | Call | Its cells |
 |-|-|
@@ -195,6 +196,7 @@ fn main() {
 - Order and repeats don't matter, and `walls` is optional. Give it just the walls that should stay
   fixed: with all of `maze.walls()`, no later loop or room could open anything.
 - Each passage beyond those needed to join the cells counts as a loop.
+- Your walls are in its `fixed`, and none of its passages are.
 - The two ends are its doors, so later loops and rooms don't move them, even if the maze had no doors
   when you saved it.
 - It fails with the `Refusal` `unknown_cells`, `not_touching`, `wall_and_passage` or `cut_off`, as
