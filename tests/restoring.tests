@@ -1,9 +1,9 @@
-import mazes { CutOff, Doors, Fixed, Grid, Maze, Pair, Solution, Style, carve, restore }
+import mazes { Circle, CutOff, Doors, Fixed, Grid, Maze, Pair, Solution, Style, carve, restore }
 import random { Rng }
 import ./carving { check_cut_off, find_slip, tidy }
 import ./loops { Round, remove_and_check }
 import ./model { Request, Sketch, check_solution, draw_doors, joins, reachable, tiny_requests }
-import ./samples { along, on_rim }
+import ./samples { along, comb_passages, on_rim, spiral_passages }
 
 fn check_brought_back(maze: Maze, passages: [Pair]) {
   (entrance, exit) = (maze.solution.entrance, maze.solution.exit)
@@ -66,7 +66,7 @@ test "any maze comes back, whatever has been done to it" (
 // 6 - 7 - 8
 test "a maze that's brought back keeps its doors and fixed walls when a room is opened" {
   layout = Grid.square(3, 3).layout
-  passages = along([0, 1, 2, 5, 8, 7, 6, 3, 4]) + [(4, 5), (4, 7)]
+  passages = spiral_passages() + [(4, 5), (4, 7)]
   var maze = restore(layout, passages, 0, 3, walls: [(0, 3)])
   expect maze.walls() == [(0, 3), (1, 4)] and maze.passages().size == 10 and maze.loop_count == 2
   expect maze.doors == Doors { entrances: [0], exits: [3] }
@@ -78,6 +78,70 @@ test "a maze that's brought back keeps its doors and fixed walls when a room is 
 
   var rng = random.new(each(0..3))
   expect carve(layout, each(Style.all), edit rng, Fixed { passages }) fails :passage_loop(_)
+}
+
+test "the ends of a maze that's brought back stay, even if a room leaves another cell farther" {
+  var maze = restore(Grid.square(3, 3).layout, spiral_passages(), 0, 4)
+  expect maze.open_room([4, 7]) == [(4, 7)]
+  expect maze.solution.entrance == 0 and maze.solution.exit == 4
+  expect maze.solve_between(0, 3).steps() > maze.solution.steps()
+  expect maze.solution.route == [0, 1, 2, 5, 8, 7, 4]
+  expect maze.solution.wrong_turns == [0, 0, 0, 0, 0, 1, 0]
+}
+
+test "nothing can be opened in a maze that's brought back with all of its walls fixed" {
+  walls: List<Pair> = [(0, 3), (1, 4), (4, 5), (4, 7)]
+  var maze = restore(Grid.square(3, 3).layout, spiral_passages(), 0, 4, walls)
+  var rng = random.new(each(0..10))
+  expect maze.remove_dead_ends(edit rng) == 0
+  expect maze.open_room([0, 1, 2, 3, 4, 5, 6, 7, 8]).is_empty()
+  expect maze.solution.steps() == 8
+}
+
+test "a loop that gives a way as short as the solution is only added if the solution isn't kept" {
+  var maze = restore(Grid.square(3, 3).layout, comb_passages(), 6, 8, walls: [(6, 7)])
+  var rng = random.new(each(0..20))
+  expect maze.remove_dead_ends(edit rng, keep_solution: true) == 0
+  expect maze.solution.difficulty() == 1
+
+  expect maze.remove_dead_ends(edit rng) == 1 and maze.is_open(7, 8) and maze.dead_ends() == [6]
+  expect maze.solution.route == [6, 3, 0, 1, 2, 5, 8] and maze.solution.difficulty() == 0
+}
+
+test "a circle comes back with a loop around its center, and a room may cut across it" {
+  var maze = restore(Circle.new(2).layout, along([0, 1, 2, 3, 4, 5, 6, 1]), 1, 4)
+  expect maze.loop_count == 1
+  expect maze.solution.route == [1, 2, 3, 4] and maze.solution.wrong_turns == [1, 0, 0, 0]
+
+  expect maze.open_room([0, 4]) == [(0, 4)] and maze.loop_count == 2
+  expect maze.solution.route == [1, 0, 4] and maze.solution.wrong_turns == [2, 0, 0]
+}
+
+test "a maze with no walls comes back" {
+  layout = Grid.hexagonal(2, 2).layout
+  maze = restore(layout, layout.borders, 3, 0)
+  expect maze.passages().size == 5 and maze.loop_count == 2
+  expect maze.walls().is_empty() and maze.dead_ends().is_empty()
+  expect maze.solution.route == [3, 1, 0] and maze.solution.wrong_turns == [0, 1, 0]
+}
+
+test "one cell comes back from no passages, but no passage joins a cell to itself" {
+  maze = restore(Grid.square(1, 1).layout, [], 0, 0)
+  expect maze.solution.steps() == 0 and maze.loop_count == 0
+  expect restore(Grid.square(2, 1).layout, [(0, 1), (1, 1)], 0, 1) fails :not_touching([(1, 1)])
+}
+
+test "saved passages that leave cells cut off are refused with all the walls between the parts" {
+  layout = Grid.square(2, 2).layout
+  expect restore(layout, [(2, 3), (0, 1)], 2, 3, walls: [(0, 2)]) fails :cut_off(CutOff {
+    cells: [2, 3],
+    walls: [(0, 2), (1, 3)],
+  })
+
+  expect restore(layout, [], 2, 3) fails :cut_off(CutOff {
+    cells: [1, 2, 3],
+    walls: [(0, 1), (0, 2), (1, 3), (2, 3)],
+  })
 }
 
 test "saved passages are refused with the cells responsible" {

@@ -12,9 +12,10 @@ pub fn along(cells: [Int]) -> List<Pair> {
 // 3 - 4   5
 // |       |
 // 6 - 7 - 8
+pub fn spiral_passages() -> List<Pair> { along([0, 1, 2, 5, 8, 7, 6, 3, 4]) }
+
 pub fn spiral(doors: Doors, style: Style, edit rng: Rng) -> Maze {
-  passages = along([0, 1, 2, 5, 8, 7, 6, 3, 4])
-  carve(Grid.square(3, 3).layout, style, edit rng, Fixed { passages }, doors)
+  carve(Grid.square(3, 3).layout, style, edit rng, Fixed { passages: spiral_passages() }, doors)
 }
 
 // 0 - 1 - 2
@@ -22,9 +23,10 @@ pub fn spiral(doors: Doors, style: Style, edit rng: Rng) -> Maze {
 // 3   4   5
 // |   |   |
 // 6   7   8
+pub fn comb_passages() -> List<Pair> { along([6, 3, 0, 1, 2, 5, 8]) + along([1, 4, 7]) }
+
 pub fn comb(doors: Doors, style: Style, edit rng: Rng) -> Maze {
-  passages = along([6, 3, 0, 1, 2, 5, 8]) + along([1, 4, 7])
-  carve(Grid.square(3, 3).layout, style, edit rng, Fixed { passages }, doors)
+  carve(Grid.square(3, 3).layout, style, edit rng, Fixed { passages: comb_passages() }, doors)
 }
 
 pub fn on_rim(grid: Grid) -> Doors { Doors { entrances: grid.rim(), exits: grid.rim() } }
