@@ -8,6 +8,7 @@ import ./core/counting { count_open, count_tells_tree }
 import ./core/doors as door_lists
 import ./core/fixed as fixing { check_pairs, find_cut_off, unknown_among }
 import ./core/impossible { is_impossible, meets }
+import ./core/keeping { Keeper }
 import ./core/layout as layouts { is_ascending, lists }
 import ./core/loops { open_dead_ends }
 import ./core/passages { Passages }
@@ -221,8 +222,8 @@ pub fn Maze.remove_dead_ends(
     }
   }
 
-  kept = if keep_solution { @solution } else { none }
-  added = open_dead_ends(edit @open, @layout, @fixed, max_loops, leave, kept, edit rng)
+  keeper = if keep_solution { Keeper.of(@open, @solution) } else { Keeper.nothing }
+  added = open_dead_ends(edit @open, @layout, @fixed, max_loops, leave, keeper, edit rng)
   if added > 0 {
     @loop_count += added
 

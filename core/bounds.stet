@@ -18,7 +18,7 @@ pub spec fn is_lower_bound(bounds: [Bounds], passages: Passages, goal: Int) -> B
 }
 
 // Whether the lower bound rises by at most one along each passage.
-pub spec fn is_gradual(bounds: [Bounds], passages: Passages) -> Bool {
+spec fn is_gradual(bounds: [Bounds], passages: Passages) -> Bool {
   bounds.size == passages.exits.size and every cell in 0..bounds.size {
     every other in 0..bounds.size {
       if passages.joins(cell, other) { bounds[other].at_least <= bounds[cell].at_least + 1 }
@@ -27,7 +27,7 @@ pub spec fn is_gradual(bounds: [Bounds], passages: Passages) -> Bool {
 }
 
 // The same, apart from the passage between two cells.
-pub spec fn is_gradual_but(bounds: [Bounds], passages: Passages, a: Int, b: Int) -> Bool {
+spec fn is_gradual_but(bounds: [Bounds], passages: Passages, a: Int, b: Int) -> Bool {
   bounds.size == passages.exits.size and every cell in 0..bounds.size {
     every other in 0..bounds.size {
       if passages.joins(cell, other) {

@@ -13,7 +13,7 @@ fn is_shortcut(passages: Passages, solution: Solution, a: Cell, b: Cell) -> Bool
 }
 
 // The narrow grids have long branches that lie beyond the margin, and the wide ones make it grow.
-test "whatever the margin, a wall that's been resolved is a shortcut just if it would spoil the solution" {
+test "whatever the margin, a wall is harmless just if it wouldn't spoil the solution" {
   layout =
     each(Grid.square(40, 2), Grid.square(25, 4), Grid.square(9, 9), Grid.hexagonal(20, 3)).layout
   margin = each(1, 2, 5, 100)
@@ -26,12 +26,9 @@ test "whatever the margin, a wall that's been resolved is a shortcut just if it 
     var walls = layout.borders.filter(((a, b)) => not passages.is_open(a, b))
     rng.shuffle(edit walls)
     for (a, b) in walls {
-      shortcuts.resolve(passages, solution, a, [b])
-      expect shortcuts.has(a, b) == is_shortcut(passages, solution, a, b)
-      if shortcuts.has(a, b) { continue }
-
-      passages.open(a, b)
-      shortcuts.update(passages, a, b)
+      is_harmless = shortcuts.harmless_among(passages, a, [b]) == [b]
+      expect is_harmless != is_shortcut(passages, solution, a, b)
+      if is_harmless { shortcuts.open(edit passages, a, b) }
     }
   }
 }
