@@ -6,16 +6,19 @@ import random { Rng }
 import ./core/carving { carve_passages }
 import ./core/counting { count_open, count_tells_tree }
 import ./core/doors as door_lists
-import ./core/fixed as fixing { check_pairs, find_cut_off, unknown_among }
+import ./core/fixed as fixing
 import ./core/impossible { is_impossible, meets }
 import ./core/keeping { Keeper }
 import ./core/layout as layouts { is_ascending, lists }
 import ./core/loops { open_dead_ends }
+import ./core/parts { find_cut_off }
 import ./core/passages { Passages }
 import ./core/reasons { explains, explains_saved, shuts_all_but }
+import ./core/refusals
 import ./core/rooms { open_walls_among }
 import ./core/routes { are_mutually_farthest, is_longest, is_perfect, is_within }
 import ./core/shapes
+import ./core/slips { check_pairs, unknown_among }
 import ./core/solution as solving {
   has_no_new_way, is_best_pair, is_far_apart, route_stays, solve, solve_again, solves,
   still_far_apart, suggest, suggest_among,
@@ -33,8 +36,8 @@ pub type Circle = shapes.Circle
 pub type Style = styles.Style
 pub type Fixed = fixing.Fixed
 pub type Doors = door_lists.Doors
-pub type Refusal = fixing.Refusal
-pub type CutOff = fixing.CutOff
+pub type Refusal = refusals.Refusal
+pub type CutOff = refusals.CutOff
 pub type Solution = solving.Solution
 
 pub type Maze {

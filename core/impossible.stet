@@ -1,10 +1,11 @@
 // Proofs that no maze can meet a request that's refused. None of this is compiled.
 
 import ./doors { Doors }
-import ./fixed { Fixed, Refusal }
+import ./fixed { Fixed }
 import ./layout { Cell, Layout, lists, mentions }
 import ./passages { Passages }
 import ./reasons { are_parted, explains, is_all_but, is_loop, is_sealed }
+import ./refusals { Refusal }
 import ./routes { Trail, has_one_route, is_perfect, is_route, is_walk }
 
 // Whether these passages are a loopless maze on the layout, with all that's fixed. A wall is a

@@ -1,8 +1,9 @@
 // What it means for a refusal to name the cells responsible. None of this is compiled.
 
 import ./doors { Doors }
-import ./fixed { CutOff, Fixed, Refusal }
+import ./fixed { Fixed }
 import ./layout { Cell, Layout, Pair, lists, mentions }
+import ./refusals { CutOff, Refusal }
 import ./routes { Trail }
 
 // Whether what a refusal says is true of the request. It names at least one case, and apart from a
