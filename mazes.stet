@@ -11,20 +11,21 @@ import ./core/impossible { is_impossible, meets }
 import ./core/keeping { Keeper }
 import ./core/layout as layouts { is_ascending, lists }
 import ./core/loops { open_dead_ends }
-import ./core/parts { find_cut_off }
+import ./core/parts { find_cut_off, same_walls_cut_off }
 import ./core/passages { Passages }
-import ./core/reasons { explains, explains_saved, shuts_all_but }
+import ./core/reasons { explains, explains_saved, shut_borders }
 import ./core/refusals
 import ./core/rooms { open_walls_among }
 import ./core/routes { are_mutually_farthest, is_longest, is_perfect, is_within }
 import ./core/shapes
-import ./core/slips { check_pairs, unknown_among }
+import ./core/slips { refuse_slips, unknown_among }
 import ./core/solution as solving {
   has_no_new_way, is_best_pair, is_far_apart, route_stays, solve, solve_again, solves,
   still_far_apart, suggest, suggest_among,
 }
 import ./core/styles
 import ./core/survey { Survey }
+import ./core/tidying { tidy }
 import ./core/trees { measures_walks, tree_is_perfect }
 
 pub type Cell = layouts.Cell
@@ -160,18 +161,16 @@ pub fn restore(
     }
   }
 
-  claim if fails refusal {
-    explains_saved(refusal, layout, Fixed { walls, passages }, ends)
-  }
+  claim if fails refusal { explains_saved(refusal, layout, walls, passages, ends) }
 
   doors = Doors { entrances: [entrance], exits: [exit] }
-  _ = check_pairs(layout, Fixed { walls, passages }, doors)
+  refuse_slips(layout, tidy(walls), tidy(passages), doors)
   open = Passages.of(layout.cell_count, passages)
   survey = Survey.of(open, exit)
   if not survey.reaches_all() {
-    shut = Fixed { walls: layout.borders.filter(((a, b)) => not open.is_open(a, b)) }
-    cut_off = find_cut_off(layout, shut, shut.walls) else panic("no cell is cut off")
-    prove shuts_all_but(shut, layout, passages)
+    shut = layout.borders.filter(((a, b)) => not open.is_open(a, b))
+    cut_off = find_cut_off(layout, shut) else panic("no cell is cut off")
+    proof same_walls_cut_off(layout, shut, shut_borders(layout, passages), cut_off)
     fail :cut_off(cut_off)
   }
 

@@ -3,13 +3,14 @@
 import graph { UnionFind }
 import ./doors { Doors }
 import ./impossible { is_impossible, reason_rules_out_mazes }
-import ./layout { Cell, Layout, Pair, is_ascending, lists, ordered }
-import ./parts { find_cut_off }
+import ./layout { Cell, Layout, Pair, borders_except, is_ascending, lists }
+import ./parts { find_cut_off, same_walls_cut_off }
 import ./passages { Passages }
 import ./reasons { explains, is_loop }
 import ./refusals { Refusal }
-import ./slips { check_pairs }
+import ./slips { refuse_slips }
 import ./survey { Survey }
+import ./tidying { tidy }
 
 pub data Fixed { walls: List<Pair> = [], passages: List<Pair> = [] }
 
@@ -23,8 +24,7 @@ pub fn Fixed.openable(self, layout: Layout) -> List<Pair> {
   claim is_ascending(result) and every (a, b) in result { a < b and @allows(layout, a, b) }
   claim every (a, b) in layout.borders { result.has((a, b)) or lists(@walls, a, b) }
 
-  walls = Set.of(@walls.map(((a, b)) => ordered(a, b)))
-  layout.borders.filter(border => not walls.has(border))
+  borders_except(layout, @walls)
 }
 
 // Fails unless some maze on this layout keeps all of the walls and passages, and can have the
@@ -43,9 +43,14 @@ pub fn Fixed.check(self, layout: Layout, doors: Doors = Doors {}) fails Refusal 
   claim if fails { is_impossible(layout, self, doors) }
 
   proof reason_rules_out_mazes(layout, self, doors)
-  (walls, passages) = check_pairs(layout, self, doors)
+  (walls, passages) = (tidy(@walls), tidy(@passages))
+  refuse_slips(layout, walls, passages, doors)
   if find_loop(layout, passages) is some(cells) { fail :passage_loop(cells) }
-  if find_cut_off(layout, self, walls) is some(cut_off) { fail :cut_off(cut_off) }
+  if find_cut_off(layout, walls) is some(cut_off) {
+    proof same_walls_cut_off(layout, walls, @walls, cut_off)
+    fail :cut_off(cut_off)
+  }
+
   if doors.entrances is some([]) { fail :no_entrance }
   if doors.exits is some([]) { fail :no_exit }
 }

@@ -54,7 +54,7 @@ proof fn walk_stays_inside(
   from: Int,
   to: Int,
 ) {
-  require meets(passages, layout, fixed), is_sealed(layout, fixed, group)
+  require meets(passages, layout, fixed), is_sealed(layout, fixed.walls, group)
   require is_walk(passages, cells, from, to)
   claim group.has(from) == group.has(to)
   decreases cells.size
@@ -69,11 +69,11 @@ proof fn walk_stays_inside(
 // A route joins any two cells of a maze, and it can't leave a sealed group.
 proof fn parts_no_cells(passages: Passages, layout: Layout, fixed: Fixed, a: Int, b: Int) {
   require meets(passages, layout, fixed), 0 <= a < layout.cell_count, 0 <= b < layout.cell_count
-  claim not are_parted(layout, fixed, a, b)
+  claim not are_parted(layout, fixed.walls, a, b)
 
   prove every group: Trail {
     every route: Trail {
-      if is_sealed(layout, fixed, group.cells) and is_route(passages, route.cells, a, b) {
+      if is_sealed(layout, fixed.walls, group.cells) and is_route(passages, route.cells, a, b) {
         group.cells.has(a) == group.cells.has(b)
       }
     }
@@ -105,7 +105,7 @@ proof fn has_no_reason(
       :passage_loop(cells) => has_no_loop(passages, layout, fixed, cells)
       :cut_off(cut_off) => {
         prove every main in 0..layout.cell_count {
-          not is_all_but(layout, fixed, cut_off.cells, main)
+          not is_all_but(layout, fixed.walls, cut_off.cells, main)
         } by {
           parts_no_cells(passages, layout, fixed, main, cut_off.cells[0])
         }

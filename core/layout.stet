@@ -97,6 +97,19 @@ pub fn Layout.touches(self, a: Cell, b: Cell) -> Bool {
   @borders.get(@borders.partition_point(border => border < pair)) == pair
 }
 
+// Returns the borders that aren't among these pairs.
+pub fn borders_except(layout: Layout, pairs: [Pair]) -> List<Pair> {
+  claim is_ascending(result)
+  claim every (a, b) in result {
+    a < b and lists(layout.borders, a, b) and not lists(pairs, a, b)
+  }
+
+  claim every (a, b) in layout.borders { result.has((a, b)) or lists(pairs, a, b) }
+
+  excluded = Set.of(pairs.map(((a, b)) => ordered(a, b)))
+  layout.borders.filter(border => not excluded.has(border))
+}
+
 pub fn ordered(a: Cell, b: Cell) -> Pair {
   if a <= b { (a, b) } else { (b, a) }
 }
@@ -105,6 +118,13 @@ pub fn ordered(a: Cell, b: Cell) -> Pair {
 pub spec fn lists(pairs: [Pair], a: Int, b: Int) -> Bool {
   any pair in pairs {
     (pair.0 == a and pair.1 == b) or (pair.0 == b and pair.1 == a)
+  }
+}
+
+// Whether two lists have the same pairs, whatever their order and repeats.
+pub spec fn are_same_pairs(pairs: [Pair], others: [Pair]) -> Bool {
+  every a: Cell {
+    every b: Cell { lists(pairs, a, b) == lists(others, a, b) }
   }
 }
 

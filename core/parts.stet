@@ -1,21 +1,17 @@
 // Finds the parts that walls divide a layout into, and the cells that are cut off.
 
 import graph { UnionFind }
-import ./fixed { Fixed }
-import ./layout { Cell, Layout, Pair, lists }
+import ./layout { Cell, Layout, Pair, are_same_pairs, borders_except }
 import ./reasons { are_parted, is_cut_off, is_in_largest_part, is_sealed, part_size }
 import ./refusals { CutOff }
 import ./routes { Trail }
 
-// `walls` is the fixed walls, once they've been tidied.
-pub fn find_cut_off(layout: Layout, fixed: Fixed, walls: [Pair]) -> CutOff? {
-  proved require every a: Cell {
-    every b: Cell { lists(walls, a, b) == lists(fixed.walls, a, b) }
-  }
+// Returns the cells outside the largest part, if there are any, and the walls between parts. Those
+// walls stay in the order that they were given.
+pub fn find_cut_off(layout: Layout, walls: [Pair]) -> CutOff? {
+  claim if result is some(cut_off) { is_cut_off(layout, walls, cut_off) }
 
-  claim if result is some(cut_off) { is_cut_off(layout, fixed, cut_off) }
-
-  parts = label_parts(layout, fixed)
+  parts = label_parts(layout, walls)
   (largest, size) = largest_part(parts)
   if size == layout.cell_count { return none }
 
@@ -30,10 +26,10 @@ pub fn find_cut_off(layout: Layout, fixed: Fixed, walls: [Pair]) -> CutOff? {
 
   prove cells.size > 0
   prove every cell in 0..parts.size {
-    part_size(layout, fixed, cell) == parts.count(part => part == parts[cell])
+    part_size(layout, walls, cell) == parts.count(part => part == parts[cell])
   }
 
-  prove is_in_largest_part(layout, fixed, main)
+  prove is_in_largest_part(layout, walls, main)
   CutOff { cells, walls: walls.filter(((a, b)) => parts[a] != parts[b]) }
 }
 
@@ -60,14 +56,14 @@ fn largest_part(parts: [Size]) -> (Int, Int) {
 }
 
 // Returns the part that each cell is in. A part is named by its lowest cell.
-fn label_parts(layout: Layout, fixed: Fixed) -> List<Size> {
+fn label_parts(layout: Layout, walls: [Pair]) -> List<Size> {
   claim result.size == layout.cell_count
   claim every a in 0..result.size {
-    every b in 0..result.size { (result[a] != result[b]) == are_parted(layout, fixed, a, b) }
+    every b in 0..result.size { (result[a] != result[b]) == are_parted(layout, walls, a, b) }
   }
 
   var joined = UnionFind.new()
-  openable = fixed.openable(layout)
+  openable = borders_except(layout, walls)
   for at, (a, b) in openable {
     // Cells have the same label if a border so far joins them, and never if they're parted.
     invariant every (x, y) in openable[..at] {
@@ -75,7 +71,7 @@ fn label_parts(layout: Layout, fixed: Fixed) -> List<Size> {
     }
 
     invariant every group: Trail {
-      if is_sealed(layout, fixed, group.cells) {
+      if is_sealed(layout, walls, group.cells) {
         every cell: Cell {
           group.cells.has(cell) == group.cells.has(joined.smallest_in_set(cell))
         }
@@ -90,13 +86,35 @@ fn label_parts(layout: Layout, fixed: Fixed) -> List<Size> {
   // The cells that have one label are a sealed group.
   prove every a in 0..parts.size {
     every b in 0..parts.size {
-      if parts[a] != parts[b] { are_parted(layout, fixed, a, b) }
+      if parts[a] != parts[b] { are_parted(layout, walls, a, b) }
     }
   } by {
     group = Trail { cells: range_list(0, parts.size).filter(cell => parts[cell] == parts[a]) }
     prove every cell in 0..parts.size { group.cells.has(cell) == (parts[cell] == parts[a]) }
-    prove is_sealed(layout, fixed, group.cells)
+    prove is_sealed(layout, walls, group.cells)
   }
 
   parts
+}
+
+// The order of the walls and their repeats don't change what's cut off.
+pub proof fn same_walls_cut_off(layout: Layout, walls: [Pair], same: [Pair], cut_off: CutOff) {
+  require are_same_pairs(walls, same), is_cut_off(layout, walls, cut_off)
+  claim is_cut_off(layout, same, cut_off)
+
+  prove every a: Cell {
+    every b: Cell {
+      are_parted(layout, walls, a, b) == are_parted(layout, same, a, b)
+    }
+  }
+
+  prove every cell in 0..layout.cell_count {
+    part_size(layout, walls, cell) == part_size(layout, same, cell)
+  } by {
+    count_same(
+      range_list(0, layout.cell_count),
+      other => not are_parted(layout, walls, cell, other),
+      other => not are_parted(layout, same, cell, other),
+    )
+  }
 }

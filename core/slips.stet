@@ -2,23 +2,30 @@
 // that are both a wall and a passage.
 
 import ./doors { Doors }
-import ./fixed { Fixed }
 import ./layout { Cell, Layout, Pair, lists, mentions }
-import ./reasons { explains }
+import ./reasons { names_slips }
 import ./refusals { Refusal }
-import ./tidying { cells_of, distinct, tidy }
+import ./tidying { cells_of, distinct }
 
-// Fails unless every cell exists, every pair touches, and none is both a wall and a passage.
-// Returns the walls and the passages, tidied.
-pub fn check_pairs(layout: Layout, fixed: Fixed, doors: Doors) -> (List<Pair>, List<Pair>)
-    fails Refusal {
-  claim if fails refusal {
-    explains(refusal, layout, fixed, doors)
-      and refusal is :unknown_cells(_) | :not_touching(_) | :wall_and_passage(_)
+// Fails unless every cell exists, every pair touches, and none is both a wall and a passage. The
+// walls and the passages have to have been tidied.
+pub fn refuse_slips(layout: Layout, walls: [Pair], passages: [Pair], doors: Doors) fails Refusal {
+  proved require (every (a, b) in walls { a <= b }), every (a, b) in passages { a <= b }
+  claim if fails refusal { names_slips(refusal, layout, walls, passages, doors) }
+  claim if succeeds {
+    every a: Cell {
+      every b: Cell {
+        not (lists(walls, a, b) and lists(passages, a, b))
+          and if lists(walls, a, b) or lists(passages, a, b) { lists(layout.borders, a, b) }
+      }
+    }
   }
 
-  walls = tidy(fixed.walls)
-  passages = tidy(fixed.passages)
+  claim if succeeds {
+    every cell: Cell {
+      if doors.mentions(cell) { layout.has(cell) }
+    }
+  }
 
   unknown = find_unknown(layout, walls, passages, doors)
   if not unknown.is_empty() { fail :unknown_cells(unknown) }
@@ -28,8 +35,6 @@ pub fn check_pairs(layout: Layout, fixed: Fixed, doors: Doors) -> (List<Pair>, L
 
   both = find_both(walls, passages)
   if not both.is_empty() { fail :wall_and_passage(both) }
-
-  (walls, passages)
 }
 
 fn find_unknown(layout: Layout, walls: [Pair], passages: [Pair], doors: Doors) -> List<Cell> {

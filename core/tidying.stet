@@ -1,14 +1,11 @@
 // Puts an author's cells and pairs in order, since they may come in any order and with repeats.
 
-import ./layout { Cell, Pair, is_ascending, lists, mentions, ordered }
+import ./layout { Cell, Pair, are_same_pairs, is_ascending, mentions, ordered }
 
 // Returns each pair once, with its lower cell first, in ascending order.
 pub fn tidy(pairs: [Pair]) -> List<Pair> {
   claim is_ascending(result) and every (a, b) in result { a <= b }
-  claim every a: Cell {
-    every b: Cell { lists(result, a, b) == lists(pairs, a, b) }
-  }
-
+  claim are_same_pairs(result, pairs)
   claim every cell: Cell { mentions(result, cell) == mentions(pairs, cell) }
 
   distinct(pairs.map(((a, b)) => ordered(a, b)))
