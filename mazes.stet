@@ -6,6 +6,7 @@ import random { Rng }
 import ./core/carving { carve_passages }
 import ./core/counting { count_open, count_tells_tree }
 import ./core/doors as door_lists
+import ./core/ends { is_best_pair, is_far_apart, suggest, suggest_among }
 import ./core/fixed as fixing
 import ./core/impossible { is_impossible, meets }
 import ./core/keeping { Keeper }
@@ -15,18 +16,17 @@ import ./core/parts { find_cut_off, same_walls_cut_off }
 import ./core/passages { Passages }
 import ./core/reasons { explains, explains_saved, shut_borders }
 import ./core/refusals
+import ./core/revising { solve_again, still_far_apart }
 import ./core/rooms { open_walls_among }
 import ./core/routes { are_mutually_farthest, is_longest, is_perfect, is_within }
 import ./core/shapes
 import ./core/slips { refuse_slips, unknown_among }
-import ./core/solution as solving {
-  has_no_new_way, is_best_pair, is_far_apart, route_stays, solve, solve_again, solves,
-  still_far_apart, suggest, suggest_among,
-}
+import ./core/solution as solving { solve, solves }
 import ./core/styles
 import ./core/survey { Survey }
 import ./core/tidying { tidy }
 import ./core/trees { measures_walks, tree_is_perfect }
+import ./core/uniqueness { has_no_new_way, route_stays }
 
 pub type Cell = layouts.Cell
 pub type Pair = layouts.Pair

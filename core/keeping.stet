@@ -3,7 +3,8 @@
 import ./layout { Cell }
 import ./passages { Passages }
 import ./shortcuts { Shortcuts }
-import ./solution { Solution, has_no_new_way }
+import ./solution { Solution }
+import ./uniqueness { has_no_new_way }
 
 // Says which walls may be opened, and opens them, so that its caller needn't ask which case it is.
 pub type Keeper = nothing | solution(Shortcuts)

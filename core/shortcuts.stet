@@ -5,8 +5,9 @@ import ./bounds { Bounds, bound_distances, is_lower_bound, least_at, shorten, wa
 import ./layout { Cell }
 import ./passages { Passages }
 import ./routes { Trail, is_route, is_walk }
-import ./solution { Solution, has_no_new_way }
+import ./solution { Solution }
 import ./survey { Survey }
+import ./uniqueness { has_no_new_way }
 
 // Bounds on each cell's distance from the solution's two ends, kept up to date as loops are added.
 // They're only exact within about `margin` steps of the solution, which grows when a wall needs it.

@@ -1,0 +1,121 @@
+// Chooses a maze's entrance and exit.
+
+import ./doors { Doors }
+import ./layout { Cell }
+import ./passages { Passages }
+import ./routes { Trail, is_longest, is_route, is_within }
+import ./solution { Solution, solve, solves }
+import ./survey { Survey }
+import ./trees {
+  depth_limits_distances, is_tree, measures_tree, route_size, second_survey_finds_longest,
+  second_survey_reaches_all, two_cells_are_farthest,
+}
+
+// Whether every cell leads to the exit, and none is farther from it than the entrance. No two cells
+// are then more than twice as far apart as the entrance and exit.
+pub spec fn is_far_apart(solution: Solution, passages: Passages) -> Bool {
+  steps = solution.route.size - 1
+  every from in 0..passages.exits.size {
+    is_within(passages, from, solution.exit, steps)
+      and every to in 0..passages.exits.size { is_within(passages, from, to, 2 * steps) }
+  }
+}
+
+// Whether no route between allowed doors is longer than the solution, and none that's as long has a
+// lower entrance, or the same entrance and a lower exit.
+pub spec fn is_best_pair(solution: Solution, passages: Passages, doors: Doors) -> Bool {
+  every entrance in 0..passages.exits.size {
+    every exit in 0..passages.exits.size {
+      every other: Trail {
+        if doors.allow(entrance, exit) and is_route(passages, other.cells, entrance, exit) {
+          other.cells.size < solution.route.size
+            or (other.cells.size == solution.route.size
+              and (solution.entrance, solution.exit) <= (entrance, exit))
+        }
+      }
+    }
+  }
+}
+
+// Chooses an entrance and an exit, given a survey of the passages toward any cell. Where there are
+// no loops, the cell that's farthest from any other is always one end of a longest route.
+pub fn suggest(passages: Passages, survey: Survey) -> Solution {
+  proved require survey.describes(passages), survey.reaches_all()
+  claim solves(result, passages) and is_far_apart(result, passages)
+  claim if is_tree(survey, passages) { is_longest(passages, result.route) }
+
+  to_exit = Survey.of(passages, survey.farthest())
+  solution = solve(passages, to_exit, to_exit.farthest())
+  prove if is_tree(survey, passages) { is_longest(passages, solution.route) } by {
+    second_survey_finds_longest(survey, to_exit, passages, solution.route)
+  }
+
+  proof second_survey_reaches_all(survey, to_exit, passages)
+  proof depth_limits_distances(to_exit, passages, solution.route.size - 1)
+  solution
+}
+
+// Chooses the allowed entrance and exit that are farthest apart, given a survey of a maze with no
+// loops toward any cell. However many doors there are, that only takes four more surveys.
+pub fn suggest_among(doors: Doors, passages: Passages, survey: Survey) -> Solution {
+  proved require is_tree(survey, passages)
+  claim solves(result, passages) and doors.allow(result.entrance, result.exit)
+  claim is_best_pair(result, passages, doors)
+
+  entrances = doors.entrances else List.filled_by(passages.exits.size, cell => cell)
+  exits = doors.exits else List.filled_by(passages.exits.size, cell => cell)
+
+  // These are the two exits that are farthest apart. From any cell, no exit is farther than both.
+  first = Survey.of(passages, farthest_of(exits, survey.distances))
+  second = Survey.of(passages, farthest_of(exits, first.distances))
+  to_far_exit = List.filled_by(passages.exits.size, cell => {
+    max(first.distances[cell], second.distances[cell])
+  })
+
+  // Another exit may be just as far from the entrance as those are, and lower.
+  entrance = farthest_of(entrances, to_far_exit)
+  to_entrance = Survey.of(passages, entrance)
+  exit = farthest_of(exits, to_entrance.distances)
+  to_exit = Survey.of(passages, exit)
+  solution = solve(passages, to_exit, entrance)
+
+  proof measures_tree(survey, first, passages)
+  proof measures_tree(survey, second, passages)
+  proof measures_tree(survey, to_entrance, passages)
+  proof measures_tree(survey, to_exit, passages)
+
+  // The exit is no nearer than those two, and no other pair can do better than they allow.
+  prove solution.route.size > to_far_exit[entrance]
+  prove every from in 0..passages.exits.size {
+    every to in 0..passages.exits.size {
+      every other: Trail {
+        if doors.allow(from, to) and is_route(passages, other.cells, from, to) {
+          other.cells.size < solution.route.size
+            or (other.cells.size == solution.route.size and (entrance, exit) <= (from, to))
+        }
+      }
+    }
+  } by {
+    prove entrances.has(from) and exits.has(to)
+    route_size(survey, passages, other.cells, from, to)
+    two_cells_are_farthest(survey, first.goal, second.goal, to, from)
+  }
+
+  solution
+}
+
+// Returns the lowest of the cells that have the greatest distance.
+fn farthest_of(cells: [Cell], distances: [Int]) -> Cell {
+  require not cells.is_empty()
+  claim cells.has(result) and 0 <= result < distances.size
+  claim every cell in cells {
+    0 <= cell < distances.size and (-distances[result], result) <= (-distances[cell], cell)
+  }
+
+  var farthest = cells[0]
+  for cell in cells {
+    if (-distances[cell], cell) < (-distances[farthest], farthest) { farthest = cell }
+  }
+
+  farthest
+}
