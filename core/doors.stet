@@ -13,8 +13,11 @@ pub fn Doors.are_given(self) -> Bool {
 }
 
 pub spec fn Doors.allow(self, entrance: Int, exit: Int) -> Bool {
-  (if @entrances is some(entrances) { entrances.has(entrance) })
-    and if @exits is some(exits) { exits.has(exit) }
+  is_allowed(@entrances, entrance) and is_allowed(@exits, exit)
+}
+
+pub spec fn is_allowed(allowed: List<Cell>?, cell: Int) -> Bool {
+  if allowed is some(cells) { cells.has(cell) }
 }
 
 // Returns the cells that are in either list.

@@ -1,6 +1,6 @@
 // Chooses a maze's entrance and exit.
 
-import ./doors { Doors }
+import ./doors { Doors, is_allowed }
 import ./layout { Cell }
 import ./passages { Passages }
 import ./routes { Trail, is_longest, is_route, is_within }
@@ -44,8 +44,8 @@ pub fn suggest(passages: Passages, survey: Survey) -> Solution {
   claim solves(result, passages) and is_far_apart(result, passages)
   claim if is_tree(survey, passages) { is_longest(passages, result.route) }
 
-  to_exit = Survey.of(passages, survey.farthest())
-  solution = solve(passages, to_exit, to_exit.farthest())
+  to_exit = Survey.of(passages, farthest(survey.distances))
+  solution = solve(passages, to_exit, farthest(to_exit.distances))
   prove if is_tree(survey, passages) { is_longest(passages, solution.route) } by {
     second_survey_finds_longest(survey, to_exit, passages, solution.route)
   }
@@ -62,20 +62,17 @@ pub fn suggest_among(doors: Doors, passages: Passages, survey: Survey) -> Soluti
   claim solves(result, passages) and doors.allow(result.entrance, result.exit)
   claim is_best_pair(result, passages, doors)
 
-  entrances = doors.entrances else List.filled_by(passages.exits.size, cell => cell)
-  exits = doors.exits else List.filled_by(passages.exits.size, cell => cell)
-
   // These are the two exits that are farthest apart. From any cell, no exit is farther than both.
-  first = Survey.of(passages, farthest_of(exits, survey.distances))
-  second = Survey.of(passages, farthest_of(exits, first.distances))
+  first = Survey.of(passages, farthest(survey.distances, among: doors.exits))
+  second = Survey.of(passages, farthest(first.distances, among: doors.exits))
   to_far_exit = List.filled_by(passages.exits.size, cell => {
     max(first.distances[cell], second.distances[cell])
   })
 
   // Another exit may be just as far from the entrance as those are, and lower.
-  entrance = farthest_of(entrances, to_far_exit)
+  entrance = farthest(to_far_exit, among: doors.entrances)
   to_entrance = Survey.of(passages, entrance)
-  exit = farthest_of(exits, to_entrance.distances)
+  exit = farthest(to_entrance.distances, among: doors.exits)
   to_exit = Survey.of(passages, exit)
   solution = solve(passages, to_exit, entrance)
 
@@ -96,7 +93,6 @@ pub fn suggest_among(doors: Doors, passages: Passages, survey: Survey) -> Soluti
       }
     }
   } by {
-    prove entrances.has(from) and exits.has(to)
     route_size(survey, passages, other.cells, from, to)
     two_cells_are_farthest(survey, first.goal, second.goal, to, from)
   }
@@ -104,18 +100,19 @@ pub fn suggest_among(doors: Doors, passages: Passages, survey: Survey) -> Soluti
   solution
 }
 
-// Returns the lowest of the cells that have the greatest distance.
-fn farthest_of(cells: [Cell], distances: [Int]) -> Cell {
-  require not cells.is_empty()
-  claim cells.has(result) and 0 <= result < distances.size
-  claim every cell in cells {
-    0 <= cell < distances.size and (-distances[result], result) <= (-distances[cell], cell)
+// Returns the lowest of the cells that have the greatest distance. As with doors, a list that's
+// left out allows every cell.
+fn farthest(distances: [Int], among: List<Cell>? = none) -> Cell {
+  claim 0 <= result < distances.size and is_allowed(among, result)
+  claim every cell, distance in distances {
+    if is_allowed(among, cell) { (-distances[result], result) <= (-distance, cell) }
   }
 
-  var farthest = cells[0]
-  for cell in cells {
-    if (-distances[cell], cell) < (-distances[farthest], farthest) { farthest = cell }
+  found = if among is some(cells) {
+    cells.min_by(cell => (-distances[cell], cell))
+  } else {
+    distances.find_max_by(distance => distance)
   }
 
-  farthest
+  found else panic("no cell is allowed")
 }

@@ -128,19 +128,6 @@ pub fn Survey.route_from(self, start: Cell) -> List<Cell> {
   route
 }
 
-// Returns the lowest of the cells that are farthest from the goal.
-pub fn Survey.farthest(self) -> Cell {
-  claim 0 <= result < @distances.size
-    and every distance in @distances { distance <= @distances[result] }
-
-  var farthest = @goal
-  for cell, distance in @distances {
-    if distance > @distances[farthest] { farthest = cell }
-  }
-
-  farthest
-}
-
 pub fn Survey.has_none_beyond(self, cell: Cell) -> Bool {
   @distances.all(distance => distance <= @distances[cell])
 }

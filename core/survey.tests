@@ -9,7 +9,6 @@ test "a survey of a tree reaches every cell and uses every passage" {
   passages = Passages.of(5, [(0, 1), (1, 2), (1, 3), (3, 4)])
   survey = Survey.of(passages, 2)
   expect survey.distances == [2, 1, 0, 2, 3]
-  expect survey.farthest() == 4
   expect survey.route_from(4) == [4, 3, 1, 2] and survey.route_from(2) == [2]
   expect survey.reaches_all() and survey.uses_all(passages)
 }
@@ -18,7 +17,7 @@ test "a survey takes the short way round a loop, and leaves a passage unused" {
   passages = Passages.of(5, [(0, 1), (1, 2), (2, 3), (3, 4), (4, 0)])
   survey = Survey.of(passages, 0)
   expect survey.route_from(3) == [3, 4, 0]
-  expect survey.farthest() == 2
+  expect survey.distances == [0, 1, 2, 2, 1]
   expect survey.reaches_all() and not survey.uses_all(passages)
 }
 
