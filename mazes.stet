@@ -16,7 +16,7 @@ import ./core/parts { find_cut_off, same_walls_cut_off }
 import ./core/passages { Passages }
 import ./core/reasons { explains, explains_saved, shut_borders }
 import ./core/refusals
-import ./core/revising { solve_again, still_far_apart }
+import ./core/revising { solve_again }
 import ./core/rooms { open_walls_among }
 import ./core/routes { are_mutually_farthest, is_longest, is_perfect, is_within }
 import ./core/shapes
@@ -26,7 +26,7 @@ import ./core/styles
 import ./core/survey { Survey }
 import ./core/tidying { tidy }
 import ./core/trees { measures_walks, tree_is_perfect }
-import ./core/uniqueness { has_no_new_way, route_stays }
+import ./core/uniqueness { has_no_new_way }
 
 pub type Cell = layouts.Cell
 pub type Pair = layouts.Pair
@@ -193,10 +193,12 @@ pub fn restore(
 // added. It stops after `max_loops`, or once no more than `leave` dead ends are left. A dead end
 // stays if it has no wall that may be opened.
 //
-// A loop may be a shortcut between the entrance and the exit. If the maze has doors,
-// they stay where they are. Otherwise it suggests new ones, but only if it adds loops and some cell
-// is then farther from one of them than the other is. Either way, no cell is farther from the exit
-// than the entrance is, but another two may be farther apart.
+// A loop may be a shortcut between the entrance and the exit. If the maze has doors, they stay
+// where they are, however near each other that leaves them.
+//
+// With no doors, it suggests new ends, but only if it adds loops and some cell is then farther from
+// one end than the other is. Such a maze never has a cell that's farther from the exit than the
+// entrance is, but another two may be farther apart.
 //
 // With `keep_solution`, the entrance, the exit and the route all stay as they are. A wall may then
 // be opened only if it gives no new way between them that's as short as the route, or shorter.
@@ -228,18 +230,7 @@ pub fn Maze.remove_dead_ends(
   added = open_dead_ends(edit @open, @layout, @fixed, max_loops, leave, keeper, edit rng)
   if added > 0 {
     @loop_count += added
-
-    // No passage was shut, so every cell is still within reach of the old exit.
-    prove if not @doors.are_given() { is_far_apart(@solution, @open) } by {
-      still_far_apart(@solution, (old self).open, @open)
-    }
-
-    if keep_solution {
-      @solution = solve(@open, Survey.of(@open, @solution.exit), @solution.entrance)
-      proof route_stays(old @solution, @solution, (old self).open, @open)
-    } else {
-      @solution = solve_again(@solution, @doors, @open)
-    }
+    @solution = solve_again(@solution, @doors, proof_only((old self).open), @open, keep_solution)
   }
 
   added
@@ -305,13 +296,7 @@ pub fn Maze.open_room(edit self, cells: [Cell]) -> List<Pair> fails Refusal {
   opened = open_walls_among(edit @open, @layout, @fixed, cells)
   if not opened.is_empty() {
     @loop_count += opened.size
-
-    // No passage was shut, so every cell is still within reach of the old exit.
-    prove if not @doors.are_given() { is_far_apart(@solution, @open) } by {
-      still_far_apart(@solution, (old self).open, @open)
-    }
-
-    @solution = solve_again(@solution, @doors, @open)
+    @solution = solve_again(@solution, @doors, proof_only((old self).open), @open)
   }
 
   opened

@@ -10,25 +10,42 @@ import ./survey { Survey, is_surveyed }
 import ./trees {
   depth_limits_distances, is_within_depths, measures_walks, second_survey_reaches_all,
 }
+import ./uniqueness { has_no_new_way, route_stays }
 
-// Returns the solution that takes an earlier one's place once loops have been added. Doors stay
-// where they are. So do other ends, unless a cell is now farther from one of them than the other
-// is.
-pub fn solve_again(earlier: Solution, doors: Doors, passages: Passages) -> Solution {
-  proved require doors.are_given() or is_far_apart(earlier, passages)
+// Returns the solution that takes an earlier one's place once loops have been added to the passages
+// from `before`. Doors stay where they are, and so do the ends of a solution that the loops kept.
+// So do other ends, unless a cell is now farther from one of them than the other is.
+pub fn solve_again(
+  earlier: Solution,
+  doors: Doors,
+  before: ProofOnly<Passages>,
+  passages: Passages,
+  is_kept: Bool = false,
+) -> Solution {
+  spec have_stayed = result.entrance == earlier.entrance and result.exit == earlier.exit
+
+  proved require solves(earlier, before), passages.includes(before)
+  proved require doors.are_given() or is_far_apart(earlier, before)
+  proved require if is_kept { has_no_new_way(earlier, before, passages) }
   claim solves(result, passages)
-  claim if doors.are_given() {
-    result.entrance == earlier.entrance and result.exit == earlier.exit
-  } else {
-    is_far_apart(result, passages)
-  }
+  claim if doors.are_given() { have_stayed } else { is_far_apart(result, passages) }
+  claim if is_kept { have_stayed and result.route == earlier.route }
+  claim if are_mutually_farthest(passages, earlier.entrance, earlier.exit) { have_stayed }
 
-  claim if are_mutually_farthest(passages, earlier.entrance, earlier.exit) {
-    result.entrance == earlier.entrance and result.exit == earlier.exit
+  // No passage was shut, so every cell is still within reach of the old exit.
+  prove if not doors.are_given() { is_far_apart(earlier, passages) } by {
+    still_far_apart(earlier, before, passages)
   }
 
   survey = Survey.of(passages, earlier.exit)
-  if doors.are_given() { return solve(passages, survey, earlier.entrance) }
+  if doors.are_given() or is_kept {
+    solution = solve(passages, survey, earlier.entrance)
+    prove if is_kept { solution.route == earlier.route } by {
+      route_stays(earlier, solution, before, passages)
+    }
+
+    return solution
+  }
 
   prove every cell in 0..passages.exits.size { survey.distances[cell] >= 0 } by {
     is_surveyed(passages, survey, cell, earlier.route.size - 1)
@@ -69,7 +86,7 @@ fn ends_can_stay(passages: Passages, to_exit: Survey, entrance: Cell) -> Bool {
 }
 
 // More passages put no cell farther from another.
-pub proof fn still_far_apart(solution: Solution, before: Passages, after: Passages) {
+proof fn still_far_apart(solution: Solution, before: Passages, after: Passages) {
   require is_far_apart(solution, before), after.includes(before)
   claim is_far_apart(solution, after)
 }
