@@ -1,62 +1,7 @@
-import mazes { Circle, CutOff, Fixed, Grid, Layout, Pair, Refusal, Style, carve }
+import mazes { Circle, Fixed, Grid, Layout, Pair, Style, carve }
 import random
-import ./model { Request, Sketch, draw_doors, joins, reachable, routes, tiny_requests }
-
-// Returns each pair once with its lower cell first, in ascending order.
-pub fn tidy(pairs: [Pair]) -> List<Pair> {
-  Set.of(pairs.map(((a, b)) => (min(a, b), max(a, b)))).keys().sorted()
-}
-
-fn cells_in(pairs: [Pair]) -> List<Int> {
-  Set.of(pairs.flat_map(((a, b)) => [a, b])).keys().sorted()
-}
-
-// Returns the first reason to refuse a request's cells and pairs, and the cells behind it.
-pub fn find_slip(request: Request) -> (Refusal, List<Int>)? {
-  (walls, passages) = (tidy(request.fixed.walls), tidy(request.fixed.passages))
-  doors = (request.doors.entrances else []) + (request.doors.exits else [])
-  named = cells_in(walls + passages + doors.map(cell => (cell, cell)))
-  unknown = named.filter(cell => not 0 <= cell < request.cell_count)
-  apart = tidy(walls + passages).filter(((a, b)) => not joins(request.touching, a, b))
-  both = walls.filter(wall => passages.has(wall))
-  if not unknown.is_empty() { return (:unknown_cells(unknown), unknown) }
-  if not apart.is_empty() { return (:not_touching(apart), cells_in(apart)) }
-  if not both.is_empty() { return (:wall_and_passage(both), cells_in(both)) }
-  none
-}
-
-// Checks that a refusal gives the first reason that applies, and names just the cells behind it.
-fn check_refusal(request: Request, refusal: Refusal) {
-  passages = tidy(request.fixed.passages)
-  if find_slip(request) is some((slip, cells)) {
-    expect refusal == slip and refusal.cells() == cells
-  } else if passages.any(((a, b)) => routes(passages, a, b).size > 1) {
-    check_loop(request, refusal)
-  } else if reachable(request.free_borders(), 0).size < request.cell_count {
-    check_cut_off(request, refusal)
-  } else if request.doors.entrances is some([]) {
-    expect refusal == :no_entrance and refusal.cells() == []
-  } else {
-    expect request.doors.exits is some([]) and refusal == :no_exit and refusal.cells() == []
-  }
-}
-
-fn check_loop(request: Request, refusal: Refusal) {
-  :passage_loop(cells) = refusal else panic("the passages form a loop, but {refusal}")
-  expect cells.size >= 3 and Set.of(cells).size == cells.size and refusal.cells() == cells.sorted()
-  for at, cell in cells {
-    expect joins(request.fixed.passages, cell, cells[(at + 1) % cells.size])
-  }
-}
-
-pub fn check_cut_off(request: Request, refusal: Refusal) {
-  parts = List.filled_by(request.cell_count, cell => reachable(request.free_borders(), cell))
-  largest = parts.sorted_by(part => (-part.size, part[0]))[0]
-  cells = List.filled_by(request.cell_count, cell => cell).filter(cell => not largest.has(cell))
-  walls = tidy(request.fixed.walls).filter(((a, b)) => parts[a] != parts[b])
-  expect not cells.is_empty()
-  expect refusal == :cut_off(CutOff { cells, walls }) and refusal.cells() == cells
-}
+import ./checks { check_refusal }
+import ./model { Request, Sketch, draw_doors, joins, tiny_requests }
 
 // Returns whether there was a maze, once it has checked the maze or the refusal.
 fn carve_and_check(request: Request, style: Style, seed: Int) -> Bool {

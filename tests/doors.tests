@@ -1,6 +1,7 @@
 import mazes { Doors, Fixed, Grid, Layout, Pair, Solution, Style, carve }
 import random { Rng }
-import ./model { Request, check_solution, draw_doors }
+import ./checks { check_solution }
+import ./model { Request, draw_doors }
 import ./samples { along, comb, ends_and_steps, on_rim, spiral }
 
 test "the entrance and exit are the allowed pair that's farthest apart" {

@@ -1,63 +1,8 @@
-import mazes { Doors, Fixed, Grid, Layout, Maze, Pair, Solution, Style, carve }
-import random { Rng }
-import ./model {
-  Request, Sketch, check_solution, dead_ends, distance, draw_doors, joins, short_ways, would_spoil,
-}
+import mazes { Doors, Fixed, Grid, Layout, Pair, Solution, Style, carve }
+import random
+import ./checks { Round, remove_and_check }
+import ./model { Request, Sketch, dead_ends, draw_doors, joins, would_spoil }
 import ./odds { Odds, Tally, fits }
-
-pub type Few = Int where 0 <= it <= 4
-pub data Round { max_loops: Few, leave: Few, keep_solution: Bool }
-
-pub fn remove_and_check(request: Request, edit maze: Maze, round: Round, edit rng: Rng) {
-  before = copy maze
-  added = maze.remove_dead_ends(edit rng, round.max_loops, round.leave, round.keep_solution)
-  passages = maze.passages()
-  left = dead_ends(passages, request.cell_count)
-
-  expect request.is_respected_by(passages)
-  expect before.passages().all(passage => passages.has(passage))
-  expect added <= round.max_loops and passages.size == before.passages().size + added
-  expect maze.loop_count == passages.size - (request.cell_count - 1)
-  expect maze.dead_ends() == left
-
-  // Each loop removed a dead end, and the last of them was needed.
-  expect left.size <= before.dead_ends().size - added
-  if before.dead_ends().size <= round.leave { expect added == 0 }
-  if added > 0 {
-    expect left.size >= round.leave - 1
-  } else {
-    expect maze.solution == before.solution
-  }
-
-  // It only stops short of both limits if no dead end has a wall that may be opened.
-  if added < round.max_loops and left.size > round.leave {
-    for (a, b) in maze.walls() {
-      if not left.has(a) and not left.has(b) { continue }
-      expect joins(request.fixed.walls, a, b)
-        or (round.keep_solution and would_spoil(passages, (a, b), before.solution))
-    }
-  }
-
-  if round.keep_solution {
-    expect maze.solution.route == before.solution.route
-    expect short_ways(passages, maze.solution) == short_ways(before.passages(), before.solution)
-  } else if added > 0 {
-    request.check_ends(passages, before.solution, maze.solution)
-  }
-
-  check_solution(passages, request.cell_count, maze.solution)
-  expect maze.solution.steps() >= distance(passages, before.solution.entrance, before.solution.exit)
-  if request.has_doors() {
-    expect maze.solution.entrance == before.solution.entrance
-    expect maze.solution.exit == before.solution.exit
-  }
-
-  for cell in 0..request.cell_count {
-    expect request.has_doors()
-      or distance(passages, cell, maze.solution.exit) <= maze.solution.steps()
-    check_solution(passages, request.cell_count, maze.solve_between(cell, 0))
-  }
-}
 
 test "loops keep to the request and to their limits" (
   sketch: Sketch,

@@ -1,7 +1,7 @@
 // Small requests, and slow, plain answers to questions about them. It's written from the spec, and
 // uses none of the package's logic.
 
-import mazes { Doors, Fixed, Layout, Pair, Solution }
+import mazes { Doors, Fixed, Layout, Pair, Refusal, Solution }
 import random { Rng }
 
 pub type Border = apart | free | wall | passage
@@ -110,6 +110,29 @@ pub fn Request.walls_in_room(self, passages: [Pair], room: [Int]) -> List<Pair> 
 
 pub fn joins(pairs: [Pair], a: Int, b: Int) -> Bool { pairs.has((a, b)) or pairs.has((b, a)) }
 
+// Returns each pair once with its lower cell first, in ascending order.
+pub fn tidy(pairs: [Pair]) -> List<Pair> {
+  Set.of(pairs.map(((a, b)) => (min(a, b), max(a, b)))).keys().sorted()
+}
+
+fn cells_in(pairs: [Pair]) -> List<Int> {
+  Set.of(pairs.flat_map(((a, b)) => [a, b])).keys().sorted()
+}
+
+// Returns the first reason to refuse a request's cells and pairs, and the cells behind it.
+pub fn find_slip(request: Request) -> (Refusal, List<Int>)? {
+  (walls, passages) = (tidy(request.fixed.walls), tidy(request.fixed.passages))
+  doors = (request.doors.entrances else []) + (request.doors.exits else [])
+  named = cells_in(walls + passages + doors.map(cell => (cell, cell)))
+  unknown = named.filter(cell => not 0 <= cell < request.cell_count)
+  apart = tidy(walls + passages).filter(((a, b)) => not joins(request.touching, a, b))
+  both = walls.filter(wall => passages.has(wall))
+  if not unknown.is_empty() { return (:unknown_cells(unknown), unknown) }
+  if not apart.is_empty() { return (:not_touching(apart), cells_in(apart)) }
+  if not both.is_empty() { return (:wall_and_passage(both), cells_in(both)) }
+  none
+}
+
 // Returns every way from one cell to another that visits no cell twice.
 pub fn routes(passages: [Pair], from: Int, to: Int) -> List<List<Int>> {
   var found = List<List<Int>>(), begun: List<List<Int>> = [[from]]
@@ -179,39 +202,13 @@ pub fn would_spoil(passages: [Pair], wall: Pair, solution: Solution) -> Bool {
   short_ways(passages + [wall], solution) != short_ways(passages, solution)
 }
 
-// Checks that a solution is a shortest route, whose every step goes to the lowest cell that's
-// nearer the exit, and counts its wrong turns again.
-pub fn check_solution(passages: [Pair], cell_count: Int, solution: Solution) {
-  route = solution.route
-  expect routes(passages, solution.entrance, solution.exit).has(route)
-  expect solution.steps() == distance(passages, solution.entrance, solution.exit)
-
-  var wrong_turns = List.filled(route.size, 0)
-  for at in 0..route.size - 1 {
-    for other in 0..cell_count {
-      if not joins(passages, route[at], other) or route[..at].has(other) { continue }
-      if at + 1 + distance(passages, other, solution.exit) > solution.steps() {
-        wrong_turns[at] += 1
-      } else {
-        expect route[at + 1] <= other
-      }
-    }
+// Whether some cell is farther from one of a solution's ends than the other end is.
+pub fn is_outdone(passages: [Pair], cell_count: Int, solution: Solution) -> Bool {
+  steps = distance(passages, solution.entrance, solution.exit)
+  any cell in 0..cell_count {
+    distance(passages, cell, solution.entrance) > steps
+      or distance(passages, cell, solution.exit) > steps
   }
-
-  expect solution.wrong_turns == wrong_turns and solution.difficulty() == wrong_turns.sum()
-}
-
-// Checks what became of the ends when loops were added, unless the solution was to be kept.
-pub fn Request.check_ends(self, passages: [Pair], before: Solution, after: Solution) {
-  cells = List.filled_by(@cell_count, cell => cell)
-  steps = distance(passages, before.entrance, before.exit)
-  is_outdone = cells.any(cell => {
-    distance(passages, cell, before.entrance) > steps
-      or distance(passages, cell, before.exit) > steps
-  })
-
-  have_moved = (after.entrance, after.exit) != (before.entrance, before.exit)
-  expect have_moved == (is_outdone and not @has_doors())
 }
 
 pub fn dead_ends(passages: [Pair], cell_count: Int) -> List<Int> {

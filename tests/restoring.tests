@@ -1,8 +1,7 @@
 import mazes { Circle, CutOff, Doors, Fixed, Grid, Maze, Pair, Solution, Style, carve, restore }
 import random { Rng }
-import ./carving { check_cut_off, find_slip, tidy }
-import ./loops { Round, remove_and_check }
-import ./model { Request, Sketch, check_solution, draw_doors, joins, reachable, tiny_requests }
+import ./checks { Round, check_cut_off, check_solution, remove_and_check }
+import ./model { Request, Sketch, draw_doors, find_slip, joins, reachable, tidy, tiny_requests }
 import ./samples { along, comb_passages, on_rim, spiral_passages }
 
 fn check_brought_back(maze: Maze, passages: [Pair]) {

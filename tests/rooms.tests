@@ -1,7 +1,7 @@
-import mazes { Circle, Doors, Fixed, Grid, Maze, Solution, Style, carve }
+import mazes { Circle, Doors, Fixed, Grid, Solution, Style, carve }
 import random
-import ./loops { Round, remove_and_check }
-import ./model { Request, Sketch, check_solution, dead_ends, distance, draw_doors }
+import ./checks { Round, open_and_check, remove_and_check }
+import ./model { Request, Sketch, draw_doors }
 import ./samples { comb, ends_and_steps, on_rim, spiral }
 
 test "a room opens the walls between its cells, and the solution goes through it" {
@@ -105,33 +105,6 @@ test "a fixed wall stays shut inside a room, and the rest of the room is opened"
   others = maze.walls().filter(wall => wall != (4, 5))
   expect maze.open_room([0, 1, 2, 3, 4, 5, 6, 7, 8]) == others
   expect maze.walls() == [(4, 5)] and maze.loop_count == 3
-}
-
-fn open_and_check(request: Request, edit maze: Maze, room: [Int]) {
-  before = copy maze
-  opened = maze.open_room(room)
-  passages = maze.passages()
-
-  expect opened == request.walls_in_room(before.passages(), room)
-  expect passages == (before.passages() + opened).sorted() and request.is_respected_by(passages)
-  expect maze.loop_count == before.loop_count + opened.size
-  expect maze.dead_ends() == dead_ends(passages, request.cell_count)
-
-  check_solution(passages, request.cell_count, maze.solution)
-  if opened.is_empty() {
-    expect maze.solution == before.solution
-  } else {
-    request.check_ends(passages, before.solution, maze.solution)
-  }
-
-  if request.has_doors() {
-    expect maze.solution.entrance == before.solution.entrance
-    expect maze.solution.exit == before.solution.exit
-  } else {
-    for cell in 0..request.cell_count {
-      expect distance(passages, cell, maze.solution.exit) <= maze.solution.steps()
-    }
-  }
 }
 
 test "rooms open what a search of all pairs finds, before and after other loops" (

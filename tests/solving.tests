@@ -1,6 +1,7 @@
 import mazes { Doors, Fixed, Grid, Layout, Maze, Pair, Solution, Style, carve }
 import random
-import ./model { Sketch, check_solution, distance }
+import ./checks { check_solution }
+import ./model { Sketch, distance }
 import ./samples { spiral }
 
 // The borders have no loop, so they all become passages.
