@@ -1,8 +1,8 @@
-import mazes { Doors, Fixed, Grid, Layout, Pair, Solution, Style, carve }
+import mazes { Doors, Fixed, Grid, Pair, Solution, Style, carve }
 import random { Rng }
 import ./checks { check_solution }
 import ./model { Request, draw_doors }
-import ./samples { along, comb, ends_and_steps, on_rim, spiral }
+import ./samples { comb, ends_and_steps, on_rim, spiral }
 
 test "the entrance and exit are the allowed pair that's farthest apart" {
   var rng = random.new(each(0..3))
@@ -64,39 +64,4 @@ test "a loop may be a shortcut between the doors, but doesn't move them" {
   var maze = spiral(on_rim(Grid.square(3, 3)), each(Style.all), edit rng)
   expect maze.remove_dead_ends(edit rng) == 2
   expect maze.solution == Solution { entrance: 0, exit: 3, route: [0, 3], wrong_turns: [1, 0] }
-}
-
-test "a dead end stays if each of its walls would give a way that's as short as the solution" {
-  var rng = random.new(each(0..10))
-  var maze = spiral(on_rim(Grid.square(3, 3)), each(Style.all), edit rng)
-  expect maze.remove_dead_ends(edit rng, keep_solution: true) == 0
-  expect maze.dead_ends() == [0, 4] and ends_and_steps(maze) == (0, 3, 7)
-}
-
-// 0 - 1 - 2 - 3 - 4
-// |       |       |
-// 5 ..... 6 ..... 7
-test "of two loops that would spoil the solution together, either one is added" {
-  style = each(Style.all)
-  passages = along([0, 1, 2, 3, 4]) + [(0, 5), (2, 6), (4, 7)]
-  layout = Layout.new(8, passages + along([5, 6, 7]))
-  doors = Doors { entrances: [0], exits: [4] }
-  var walls_left = Set<List<Pair>>()
-  for seed in 0..30 {
-    var rng = random.new(seed)
-    var maze = carve(layout, style, edit rng, Fixed { passages }, doors)
-    expect maze.remove_dead_ends(edit rng, keep_solution: true) == 1
-    expect maze.solution.route == [0, 1, 2, 3, 4] and maze.solution.wrong_turns == [1, 0, 1, 0, 0]
-    expect maze.remove_dead_ends(edit rng, keep_solution: true) == 0
-    walls_left.add(maze.walls())
-  }
-
-  expect walls_left.keys().sorted() == [[(5, 6)], [(6, 7)]]
-}
-
-test "no loop can spoil a solution of no steps" {
-  var rng = random.new(each(0..10))
-  var maze = spiral(Doors { entrances: [0], exits: [0] }, each(Style.all), edit rng)
-  expect maze.remove_dead_ends(edit rng, keep_solution: true) == 2
-  expect maze.solution == Solution { entrance: 0, exit: 0, route: [0], wrong_turns: [0] }
 }

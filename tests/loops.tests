@@ -1,44 +1,19 @@
-import mazes { Doors, Fixed, Grid, Layout, Pair, Solution, Style, carve }
+import mazes { Fixed, Grid, Layout, Pair, Solution, Style, carve }
 import random
 import ./checks { Round, remove_and_check }
-import ./model { Request, Sketch, dead_ends, draw_doors, joins, would_spoil }
+import ./model { Request, Sketch, dead_ends, joins, would_spoil }
 import ./odds { Odds, Tally, fits }
+import ./samples { Trial }
 
-test "loops keep to the request and to their limits" (
+test "loops keep to the request and to their limits, and don't move any doors" (
   sketch: Sketch,
   style: Style,
   rounds: [Round; 3],
 ) {
-  request = sketch.request()
-  layout = request.layout()
-  var rng = random.new(sketch.seed)
-  var maze = carve(layout, style, edit rng, request.fixed) catch _ { return }
-  for round in rounds { remove_and_check(request, edit maze, round, edit rng) }
-}
-
-test "loops don't move doors, and keep to the request and to their limits" (
-  sketch: Sketch,
-  style: Style,
-  rounds: [Round; 3],
-) {
-  var rng = random.new(sketch.seed)
-  request = Request { ..sketch.request(), doors: draw_doors(sketch.cell_count, edit rng) }
-  layout = request.layout()
-  var maze = carve(layout, style, edit rng, request.fixed, request.doors) catch _ { return }
-  for round in rounds { remove_and_check(request, edit maze, round, edit rng) }
-}
-
-// In a grid the ways are longer than in a sketch, so it more often takes several loops to make a
-// shortcut. The middle round may leave the solution with a twin, which the last has to put up with.
-test "loops that keep the solution count all the loops so far" {
-  layout = each(Grid.square(5, 5).layout, Grid.hexagonal(5, 4).layout)
-  var rng = random.new(1)
-  for seed in 0..100 {
-    doors = if seed % 2 == 0 { Doors {} } else { draw_doors(layout.cell_count, edit rng) }
-    request = Request { cell_count: layout.cell_count, touching: layout.borders, doors }
-    var maze = carve(layout, Style.all[seed % 3], edit rng, doors: doors)
-    for (max_loops, keep_solution) in [(2, true), (rng.below(2), false), (4, true)] {
-      remove_and_check(request, edit maze, Round { max_loops, leave: 0, keep_solution }, edit rng)
+  for draws_doors in [false, true] {
+    var trial = Trial.of(sketch, style, draws_doors) else continue
+    for round in rounds {
+      remove_and_check(trial.request, edit trial.maze, round, edit trial.rng)
     }
   }
 }

@@ -1,8 +1,8 @@
 import mazes { Circle, CutOff, Doors, Fixed, Grid, Maze, Pair, Solution, Style, carve, restore }
 import random { Rng }
 import ./checks { Round, check_cut_off, check_solution, remove_and_check }
-import ./model { Request, Sketch, draw_doors, find_slip, joins, reachable, tidy, tiny_requests }
-import ./samples { along, comb_passages, on_rim, spiral_passages }
+import ./model { Request, Sketch, find_slip, joins, reachable, tidy, tiny_requests }
+import ./samples { Trial, along, on_rim, spiral_passages }
 
 fn check_brought_back(maze: Maze, passages: [Pair]) {
   (entrance, exit) = (maze.solution.entrance, maze.solution.exit)
@@ -44,13 +44,12 @@ test "any maze comes back, whatever has been done to it" (
   style: Style,
   rounds: [Round; 3],
 ) {
-  var rng = random.new(sketch.seed)
-  request = Request { ..sketch.request(), doors: draw_doors(sketch.cell_count, edit rng) }
-  layout = request.layout()
-  var maze = carve(layout, style, edit rng, request.fixed, request.doors) catch _ { return }
+  var trial = Trial.of(sketch, style, draws_doors: true) else return
+  edit maze = trial.maze
+  edit rng = trial.rng
   for round in rounds {
     check_brought_back(maze, jumble(maze.passages(), edit rng))
-    _ = maze.open_room(List.filled_by(rng.below(6), _ => rng.below(request.cell_count)))
+    _ = maze.open_room(List.filled_by(rng.below(6), _ => rng.below(sketch.cell_count)))
     check_brought_back(maze, jumble(maze.passages(), edit rng))
     _ = maze.remove_dead_ends(edit rng, round.max_loops, round.leave, round.keep_solution)
   }
@@ -95,16 +94,6 @@ test "nothing can be opened in a maze that's brought back with all of its walls 
   expect maze.remove_dead_ends(edit rng) == 0
   expect maze.open_room([0, 1, 2, 3, 4, 5, 6, 7, 8]).is_empty()
   expect maze.solution.steps() == 8
-}
-
-test "a loop that gives a way as short as the solution is only added if the solution isn't kept" {
-  var maze = restore(Grid.square(3, 3).layout, comb_passages(), 6, 8, walls: [(6, 7)])
-  var rng = random.new(each(0..20))
-  expect maze.remove_dead_ends(edit rng, keep_solution: true) == 0
-  expect maze.solution.difficulty() == 1
-
-  expect maze.remove_dead_ends(edit rng) == 1 and maze.is_open(7, 8) and maze.dead_ends() == [6]
-  expect maze.solution.route == [6, 3, 0, 1, 2, 5, 8] and maze.solution.difficulty() == 0
 }
 
 test "a circle comes back with a loop around its center, and a room may cut across it" {

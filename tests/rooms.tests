@@ -1,8 +1,8 @@
 import mazes { Circle, Doors, Fixed, Grid, Solution, Style, carve }
 import random
 import ./checks { Round, open_and_check, remove_and_check }
-import ./model { Request, Sketch, draw_doors }
-import ./samples { comb, ends_and_steps, on_rim, spiral }
+import ./model { Request, Sketch }
+import ./samples { Trial, comb, ends_and_steps, on_rim, spiral }
 
 test "a room opens the walls between its cells, and the solution goes through it" {
   var rng = random.new(each(0..3))
@@ -112,14 +112,12 @@ test "rooms open what a search of all pairs finds, before and after other loops"
   style: Style,
   rounds: [Round; 3],
 ) {
-  var rng = random.new(sketch.seed)
-  request = Request { ..sketch.request(), doors: draw_doors(sketch.cell_count, edit rng) }
-  layout = request.layout()
-  var maze = carve(layout, style, edit rng, request.fixed, request.doors) catch _ { return }
+  var trial = Trial.of(sketch, style, draws_doors: true) else return
+  cell_count = trial.request.cell_count
   for round in rounds {
-    room = List.filled_by(rng.below(2 * request.cell_count), _ => rng.below(request.cell_count))
-    open_and_check(request, edit maze, room)
-    remove_and_check(request, edit maze, round, edit rng)
+    room = List.filled_by(trial.rng.below(2 * cell_count), _ => trial.rng.below(cell_count))
+    open_and_check(trial.request, edit trial.maze, room)
+    remove_and_check(trial.request, edit trial.maze, round, edit trial.rng)
   }
 }
 

@@ -2,7 +2,7 @@ import mazes { Doors, Fixed, Grid, Layout, Maze, Pair, Solution, Style, carve }
 import random
 import ./checks { check_solution }
 import ./model { Sketch, distance }
-import ./samples { spiral }
+import ./samples { Trial, spiral }
 
 // The borders have no loop, so they all become passages.
 fn only_maze(cell_count: Int, borders: [Pair]) -> Maze {
@@ -30,11 +30,7 @@ test "each side passage is a wrong turn, except at the exit" {
 }
 
 test "no two cells are farther apart than the entrance and exit" (sketch: Sketch, style: Style) {
-  request = sketch.request()
-  layout = request.layout()
-  var rng = random.new(sketch.seed)
-  maze = carve(layout, style, edit rng, request.fixed) catch _ { return }
-
+  Trial { request, maze, .. } = Trial.of(sketch, style, draws_doors: false) else return
   passages = maze.passages()
   check_solution(passages, request.cell_count, maze.solution)
   for a in 0..request.cell_count {
