@@ -36,19 +36,3 @@ test "backtracking never backs up while it could go on" {
   expect tally(:backtracking, 4, borders, 1_000).size == 12
   expect tally(each(Style.merging, Style.loop_erased_walk), 4, borders, 1_000).size == 16
 }
-
-fn dead_end_percent(style: Style) -> Int {
-  layout = Grid.square(100, 100).layout
-  var rng = random.new(1), passages = List.filled(layout.cell_count, 0)
-  for position in choose_borders(style, layout.cell_count, layout.borders, edit rng) {
-    passages[layout.borders[position].0] += 1
-    passages[layout.borders[position].1] += 1
-  }
-
-  (passages.count(count => count == 1) + 50) / 100
-}
-
-// These styles are known to leave about 10, 29 and 30 percent of a large grid as dead ends.
-expect 9 <= dead_end_percent(:backtracking) <= 11
-expect 28 <= dead_end_percent(:loop_erased_walk) <= 30
-expect 29 <= dead_end_percent(:merging) <= 31

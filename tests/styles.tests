@@ -3,8 +3,9 @@
 
 import mazes { Fixed, Grid, Pair, Style, carve }
 import random
-import ./model { Request, Sketch, reachable }
+import ./model { Request, Sketch, reachable, tidy }
 import ./odds { Odds, Tally, even_odds, fits }
+import ./samples { along }
 
 // Merging opens any border between cells that aren't joined yet.
 fn add_merging_odds(request: Request, passages: [Pair], chance: F64, edit odds: Odds) {
@@ -116,14 +117,15 @@ fn dead_end_percent(style: Style) -> Int {
   (carve(Grid.square(100, 100).layout, style, edit rng).dead_ends().size + 50) / 100
 }
 
-// A style is the same on a layout that's too large to list its mazes.
+// A style is the same on a layout that's too large to list its mazes. These are known to leave
+// about 10, 29 and 30 percent of a large grid as dead ends.
 expect 9 <= dead_end_percent(:backtracking) <= 11
 expect 28 <= dead_end_percent(:loop_erased_walk) <= 30
 expect 29 <= dead_end_percent(:merging) <= 31
 
 // Every maze is equally likely in a request that's too simple to tell the styles apart, too.
 fn check_walk(cell_count: Int, touching: [Pair], fixed: Fixed = Fixed {}) {
-  request = Request { cell_count, touching: touching.sorted(), fixed }
+  request = Request { cell_count, touching: tidy(touching), fixed }
   expect fits(tally_of(:loop_erased_walk, request), even_odds(request.mazes()))
 }
 
@@ -132,24 +134,16 @@ test "loop-erased walking keeps its odds on both sides of a bridge" {
   check_walk(9, two_hubs + [(4, 5), (5, 6)] + triangle)
 }
 
-// Returns the borders along a row of cells.
-fn corridor(cells: [Int]) -> List<Pair> {
-  List.filled_by(
-    cells.size - 1,
-    at => (min(cells[at], cells[at + 1]), max(cells[at], cells[at + 1])),
-  )
-}
-
 test "loop-erased walking keeps its odds along corridors of different lengths" {
-  check_walk(9, corridor([0, 1]) + corridor([0, 2, 3, 1]) + corridor([1, 4, 5, 6, 7, 8, 0]))
+  check_walk(9, along([0, 1]) + along([0, 2, 3, 1]) + along([1, 4, 5, 6, 7, 8, 0]))
 }
 
 test "loop-erased walking keeps its odds where a corridor comes back to where it began" {
-  check_walk(6, corridor([0, 1, 2, 3, 4, 5, 0]))
-  check_walk(7, corridor([3, 0, 1, 3, 2, 4, 5, 6, 3]))
+  check_walk(6, along([0, 1, 2, 3, 4, 5, 0]))
+  check_walk(7, along([3, 0, 1, 3, 2, 4, 5, 6, 3]))
 
   // Cells 0 and 1 are carved as one, which has two borders with cell 2.
-  check_walk(6, corridor([0, 1, 2, 0, 3, 4, 5, 1]), Fixed { passages: [(0, 1)] })
+  check_walk(6, along([0, 1, 2, 0, 3, 4, 5, 1]), Fixed { passages: [(0, 1)] })
 }
 
 test "loop-erased walking keeps its odds on any small request" {
