@@ -55,11 +55,7 @@ pub type Maze {
   claim every (a, b) in @fixed.walls { lists(@layout.borders, a, b) and not @open.joins(a, b) }
   claim every (a, b) in @fixed.passages { @open.joins(a, b) }
   // A passage only joins cells that touch.
-  claim every a: Cell {
-    every b: Cell {
-      if @open.joins(a, b) { lists(@layout.borders, a, b) }
-    }
-  }
+  claim @open.fit(@layout)
   // Before loops are added, exactly one route joins any two cells.
   claim if @loop_count == 0 { is_perfect(@open) }
   // Each loop is one passage more than it takes to join the cells.
@@ -220,11 +216,7 @@ pub fn Maze.remove_dead_ends(
 
   claim result <= max_loops and @loop_count == old @loop_count + result
   claim @passages().size == (old self).passages().size + result
-  claim every a: Cell {
-    every b: Cell {
-      if (old self).open.joins(a, b) { @open.joins(a, b) }
-    }
-  }
+  claim @open.includes((old self).open)
 
   keeper = if keep_solution { Keeper.of(@open, @solution) } else { Keeper.nothing }
   added = open_dead_ends(edit @open, @layout, @fixed, max_loops, leave, keeper, edit rng)
@@ -258,13 +250,10 @@ pub fn Maze.open_room(edit self, cells: [Cell]) -> List<Pair> fails Refusal {
   claim if fails or result.is_empty() { identical(self, old self) }
 
   // No passage is shut, and a border only changes if both of its cells are in the room.
+  claim @open.includes((old self).open)
   claim every a: Cell {
     every b: Cell {
-      if (old self).open.joins(a, b) {
-        @open.joins(a, b)
-      } else if @open.joins(a, b) {
-        cells.has(a) and cells.has(b)
-      }
+      if @open.joins(a, b) and not (old self).open.joins(a, b) { cells.has(a) and cells.has(b) }
     }
   }
 

@@ -11,13 +11,7 @@ pub spec fn count_open(layout: Layout, passages: Passages) -> Int {
 
 // Opening a border that was shut adds one to the count, since the layout lists it just once.
 pub proof fn opening_adds_one(layout: Layout, before: Passages, after: Passages, a: Cell, b: Cell) {
-  require lists(layout.borders, a, b), not before.joins(a, b)
-  require every x: Cell {
-    every y: Cell {
-      after.joins(x, y) == (before.joins(x, y) or (x == a and y == b) or (x == b and y == a))
-    }
-  }
-
+  require lists(layout.borders, a, b), not before.joins(a, b), after.adds(before, a, b)
   claim count_open(layout, after) == count_open(layout, before) + 1
 }
 
@@ -30,12 +24,7 @@ spec fn is_stepped_over(survey: Survey, cells: Int, a: Int, b: Int) -> Bool {
 proof fn count_steps(layout: Layout, survey: Survey, passages: Passages, cells: Int) {
   require survey.describes(passages), every distance in survey.distances { distance >= 0 }
   require 0 <= cells <= passages.exits.size
-  require every a: Cell {
-    every b: Cell {
-      if passages.joins(a, b) { lists(layout.borders, a, b) }
-    }
-  }
-
+  require passages.fit(layout)
   claim layout.borders.count(((a, b)) => is_stepped_over(survey, cells, a, b))
     == if survey.goal < cells { cells - 1 } else { cells }
   decreases cells
@@ -73,12 +62,7 @@ proof fn count_steps(layout: Layout, survey: Survey, passages: Passages, cells: 
 pub proof fn count_tells_tree(layout: Layout, survey: Survey, passages: Passages) {
   require survey.describes(passages), every distance in survey.distances { distance >= 0 }
   require passages.exits.size == layout.cell_count
-  require every a: Cell {
-    every b: Cell {
-      if passages.joins(a, b) { lists(layout.borders, a, b) }
-    }
-  }
-
+  require passages.fit(layout)
   claim count_open(layout, passages) >= layout.cell_count - 1
   claim (count_open(layout, passages) == layout.cell_count - 1) == is_tree(survey, passages)
 

@@ -2,7 +2,7 @@
 
 import ./doors { Doors }
 import ./fixed { Fixed }
-import ./layout { Cell, Layout, lists, mentions }
+import ./layout { Layout, lists, mentions }
 import ./passages { Passages }
 import ./reasons { are_parted, explains, is_all_but, is_loop, is_sealed }
 import ./refusals { Refusal }
@@ -15,11 +15,7 @@ pub spec fn meets(passages: Passages, layout: Layout, fixed: Fixed) -> Bool {
     and is_perfect(passages)
     and (every (a, b) in fixed.walls { lists(layout.borders, a, b) and not passages.joins(a, b) })
     and (every (a, b) in fixed.passages { passages.joins(a, b) })
-    and every a: Cell {
-      every b: Cell {
-        if passages.joins(a, b) { lists(layout.borders, a, b) }
-      }
-    }
+    and passages.fit(layout)
 }
 
 // Whether the doors can't be had, or no set of passages at all meets the request, however it was

@@ -20,17 +20,13 @@ pub fn open_dead_ends(
   edit rng: Rng,
 ) -> Size {
   proved require keeper.describes(passages)
-  claim result <= max_loops and passages.exits.size == old passages.exits.size
+  claim result <= max_loops and passages.includes(old passages)
   claim count_open(layout, passages) == count_open(layout, old passages) + result
   claim (old keeper).accepts(old passages, passages)
   claim if result == 0 { passages == old passages }
   claim every a: Cell {
     every b: Cell {
-      if (old passages).joins(a, b) {
-        passages.joins(a, b)
-      } else if passages.joins(a, b) {
-        fixed.allows(layout, a, b)
-      }
+      if passages.joins(a, b) and not (old passages).joins(a, b) { fixed.allows(layout, a, b) }
     }
   }
 
@@ -41,11 +37,7 @@ pub fn open_dead_ends(
   for cell in dead_ends {
     // `opened` counts the passages that are new, and no passage has been shut.
     invariant count_open(layout, passages) == count_open(layout, old passages) + opened
-    invariant every a: Cell {
-      every b: Cell {
-        if (old passages).joins(a, b) { passages.joins(a, b) }
-      }
-    }
+    invariant passages.includes(old passages)
 
     // No loop so far has spoiled what's kept, and `keeper` knows about all of them.
     invariant keeper.kept() == (old keeper).kept() and keeper.accepts(old passages, passages)

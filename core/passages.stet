@@ -1,6 +1,6 @@
 // The open passages between some cells.
 
-import ./layout { Cell, Pair, lists }
+import ./layout { Cell, Layout, Pair, lists }
 
 // `exits[cell]` has the cells that are one step from that cell.
 pub type Passages { pub readonly exits: List<List<Cell>> }
@@ -19,6 +19,15 @@ pub spec fn has_no_repeats(cells: [Int]) -> Bool {
 
 pub spec fn Passages.joins(self, a: Int, b: Int) -> Bool {
   0 <= a < @exits.size and any other in @exits[a] { other == b }
+}
+
+// Whether a passage only joins cells that touch.
+pub spec fn Passages.fit(self, layout: Layout) -> Bool {
+  every a: Cell {
+    every b: Cell {
+      if @joins(a, b) { lists(layout.borders, a, b) }
+    }
+  }
 }
 
 // Whether all the passages from before are still open.
@@ -73,12 +82,7 @@ pub fn Passages.is_open(self, a: Cell, b: Cell) -> Bool {
 // Opens a passage, unless it's open already.
 pub fn Passages.open(edit self, a: Cell, b: Cell) {
   require @has_cell(a), @has_cell(b), a != b
-  claim @exits.size == old @exits.size
-  claim every x: Cell {
-    every y: Cell {
-      @joins(x, y) == ((old self).joins(x, y) or (x == a and y == b) or (x == b and y == a))
-    }
-  }
+  claim @adds(old self, a, b)
 
   if @is_open(a, b) { return }
   @exits[a].push(b)

@@ -3,6 +3,7 @@
 import ./doors { Doors }
 import ./fixed { Fixed }
 import ./layout { Cell, Layout, Pair, lists, mentions }
+import ./passages { has_no_repeats }
 import ./refusals { CutOff, Refusal }
 import ./routes { Trail }
 
@@ -73,9 +74,7 @@ pub spec fn is_loop(pairs: [Pair], cells: [Int]) -> Bool {
   cells.size >= 3
     and lists(pairs, cells[0], cells[cells.size - 1])
     and (every at in 1..cells.size { lists(pairs, cells[at - 1], cells[at]) })
-    and every at in 0..cells.size {
-      every earlier in 0..at { cells[earlier] != cells[at] }
-    }
+    and has_no_repeats(cells)
 }
 
 // Whether the cells are just those that are parted from the largest part, and the walls that are

@@ -1,6 +1,6 @@
 // What the claims mean by a route. None of this is compiled.
 
-import ./passages { Passages }
+import ./passages { Passages, has_no_repeats }
 
 // Any list of cells, however long, for a claim to range over.
 pub spec data Trail { cells: List<Int> }
@@ -16,9 +16,7 @@ pub spec fn is_walk(passages: Passages, cells: [Int], from: Int, to: Int) -> Boo
 
 // A route is a walk that visits no cell twice.
 pub spec fn is_route(passages: Passages, cells: [Int], from: Int, to: Int) -> Bool {
-  is_walk(passages, cells, from, to) and every at in 0..cells.size {
-    every earlier in 0..at { cells[earlier] != cells[at] }
-  }
+  is_walk(passages, cells, from, to) and has_no_repeats(cells)
 }
 
 pub spec fn is_shortest_route(passages: Passages, cells: [Int], from: Int, to: Int) -> Bool {
