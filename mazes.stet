@@ -5,6 +5,7 @@ pub module
 import random { Rng }
 import ./core/carving { carve_passages }
 import ./core/counting { count_open, count_tells_tree }
+import ./core/distances { measures_walks }
 import ./core/doors as door_lists
 import ./core/ends { is_best_pair, is_far_apart, suggest, suggest_among }
 import ./core/fixed as fixing
@@ -25,7 +26,7 @@ import ./core/solution as solving { solve, solves }
 import ./core/styles
 import ./core/survey { Survey }
 import ./core/tidying { tidy }
-import ./core/trees { measures_walks, tree_is_perfect }
+import ./core/trees { tree_is_perfect }
 import ./core/uniqueness { has_no_new_way }
 
 pub type Cell = layouts.Cell

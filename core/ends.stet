@@ -1,5 +1,6 @@
 // Chooses a maze's entrance and exit.
 
+import ./distances { depth_limits_distances, second_survey_reaches_all }
 import ./doors { Doors, is_allowed }
 import ./layout { Cell }
 import ./passages { Passages }
@@ -7,8 +8,7 @@ import ./routes { Trail, is_longest, is_route, is_within }
 import ./solution { Solution, solve, solves }
 import ./survey { Survey }
 import ./trees {
-  depth_limits_distances, is_tree, measures_tree, route_size, second_survey_finds_longest,
-  second_survey_reaches_all, two_cells_are_farthest,
+  is_tree, measures_tree, route_size, second_survey_finds_longest, two_cells_are_farthest,
 }
 
 // Whether every cell leads to the exit, and none is farther from it than the entrance. No two cells

@@ -1,15 +1,15 @@
 // Solves a maze again once walls have been opened, and decides whether its ends stay.
 
+import ./distances {
+  depth_limits_distances, is_within_depths, measures_walks, second_survey_reaches_all,
+}
 import ./doors { Doors }
 import ./ends { is_far_apart, suggest }
 import ./layout { Cell }
 import ./passages { Passages }
 import ./routes { are_mutually_farthest, is_within }
 import ./solution { Solution, solve, solves }
-import ./survey { Survey, is_surveyed }
-import ./trees {
-  depth_limits_distances, is_within_depths, measures_walks, second_survey_reaches_all,
-}
+import ./survey { Survey }
 import ./uniqueness { has_no_new_way, route_stays }
 
 // Returns the solution that takes an earlier one's place once loops have been added to the passages
@@ -47,10 +47,7 @@ pub fn solve_again(
     return solution
   }
 
-  prove every cell in 0..passages.exits.size { survey.distances[cell] >= 0 } by {
-    is_surveyed(passages, survey, cell, earlier.route.size - 1)
-  }
-
+  proof measures_walks(survey, passages)
   if not ends_can_stay(passages, survey, earlier.entrance) { return suggest(passages, survey) }
 
   proof depth_limits_distances(survey, passages, survey.distances[earlier.entrance])

@@ -1,13 +1,13 @@
 // The way between two cells of a maze, and how hard it is to find.
 
 import ./counting { count_exits }
+import ./distances { measures_walks }
 import ./layout { Cell }
 import ./passages { Passages }
 import ./routes {
   Trail, is_lowest_route, is_no_higher, is_route, is_shortest_route, is_walk, is_within,
 }
 import ./survey { Survey, no_shorter_walk }
-import ./trees { measures_walks }
 
 pub data Solution {
   entrance: Cell,

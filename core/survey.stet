@@ -2,7 +2,7 @@
 
 import ./layout { Cell }
 import ./passages { Passages }
-import ./routes { Trail, is_walk, is_within }
+import ./routes { is_walk }
 
 pub const unreached = -1
 
@@ -148,16 +148,4 @@ pub proof fn no_shorter_walk(passages: Passages, survey: Survey, cells: [Int], f
   decreases cells.size
 
   if cells.size > 1 { no_shorter_walk(passages, survey, cells[1..], cells[1]) }
-}
-
-// A survey reaches any cell that leads to its goal.
-pub proof fn is_surveyed(passages: Passages, survey: Survey, from: Int, steps: Int) {
-  require survey.describes(passages), is_within(passages, from, survey.goal, steps)
-  claim survey.distances[from] >= 0
-
-  prove every walk: Trail {
-    if is_walk(passages, walk.cells, from, survey.goal) { survey.distances[from] >= 0 }
-  } by {
-    no_shorter_walk(passages, survey, walk.cells, from)
-  }
 }
