@@ -1,7 +1,8 @@
 // Carves large and awkward layouts in each style, and prints how long that took.
 
-import mazes { Cell, Circle, Fixed, Grid, Layout, Pair, Style, carve }
+import mazes { Cell, Circle, Fixed, Grid, Layout, Style, carve }
 import random
+import ./samples { around_hubs }
 
 fn try_layout(name: Str, layout: Layout, fixed: Fixed = Fixed {}) {
   for style in Style.all {
@@ -30,16 +31,6 @@ fn try_refusal(name: Str, layout: Layout, fixed: Fixed, responsible: [Cell]) {
   }
 
   panic("{name}: it wasn't refused")
-}
-
-// Each cell touches all of the first `hubs` cells.
-fn around_hubs(cell_count: Int, hubs: Int) -> Layout {
-  var touching = List<Pair>()
-  for hub in 0..hubs {
-    for cell in hub + 1..cell_count { touching.push((hub, cell)) }
-  }
-
-  Layout.new(cell_count, touching)
 }
 
 fn main() {

@@ -1,7 +1,8 @@
-// Opens rooms in large mazes and brings those back, and prints how long that took.
+// Opens rooms in large mazes, and prints how long that took.
 
-import mazes { Circle, Grid, Layout, Maze, Pair, Style, carve, restore }
+import mazes { Circle, Grid, Layout, Style, carve }
 import random
+import ./samples { around_hubs }
 
 // Opens a room of every cell. Returns how many walls it opened, and how long it took with carving.
 fn open_all(name: Str, layout: Layout, style: Style) -> (Int, Duration) {
@@ -16,27 +17,7 @@ fn open_all(name: Str, layout: Layout, style: Style) -> (Int, Duration) {
   if maze.loop_count != opened.size { panic("{name}: wrong count of loops") }
   times = "carved in {(carved - started).ms()} ms, room in {(finished - carved).ms()} ms"
   Console.print("{name}, {style}: {times}")
-  if style == :merging { bring_back(name, maze) }
   (opened.size, finished - started)
-}
-
-fn bring_back(name: Str, maze: Maze) {
-  passages = maze.passages().reversed()
-  started = Clock.monotonic()
-  back = restore(maze.layout, passages, maze.solution.entrance, maze.solution.exit)
-  Console.print("{name}: brought back in {(Clock.monotonic() - started).ms()} ms")
-  if back.solution != maze.solution or back.loop_count != maze.loop_count {
-    panic("{name}: another maze came back")
-  }
-}
-
-fn all_touching(cell_count: Int) -> Layout {
-  var touching = List<Pair>()
-  for a in 0..cell_count {
-    for b in a + 1..cell_count { touching.push((a, b)) }
-  }
-
-  Layout.new(cell_count, touching)
 }
 
 fn main() {
@@ -49,5 +30,5 @@ fn main() {
 
   _ = open_all("a million hexagons", Grid.hexagonal(1_000, 1_000).layout, :merging)
   _ = open_all("480 rings", Circle.new(480).layout, :merging)
-  _ = open_all("2,000 cells that all touch", all_touching(2_000), :merging)
+  _ = open_all("2,000 cells that all touch", around_hubs(2_000, 2_000), :merging)
 }

@@ -1,12 +1,18 @@
-// Keeps the solution in large mazes that have long, narrow parts, and prints how long that took.
+// Keeps the solution in large mazes, both open and with long, narrow parts, and prints how long
+// that took.
 
 import mazes { Cell, Doors, Fixed, Grid, Layout, Maze, Pair, Style, carve }
 import random { Rng }
-import ./doors { is_only_shortest_way }
+import ./samples { on_rim }
 
 type Shape { name: Text, layout: Layout, fixed: Fixed = Fixed {}, doors: Doors = Doors {} }
 
 fn between(entrance: Cell, exit: Cell) -> Doors { Doors { entrances: [entrance], exits: [exit] } }
+
+fn open_squares(size: Int) -> Shape {
+  grid = Grid.square(size, size)
+  Shape { name: "{size} by {size}", layout: grid.layout, doors: on_rim(grid) }
+}
 
 // Fixed walls make one lane, 5 cells wide, that winds to and fro. The exit is halfway along.
 fn lane(size: Int) -> Shape {
@@ -68,6 +74,26 @@ fn draw_door(cell_count: Int, edit rng: Rng) -> List<Cell>? {
   if rng.chance(0.3) { none } else { [rng.below(cell_count)] }
 }
 
+// Spreads out from the entrance a step at a time, counting the shortest ways to each cell.
+fn is_only_shortest_way(maze: Maze) -> Bool {
+  solution = maze.solution
+  var seen = Set.of([solution.entrance]), ways = Map.of_pairs([(solution.entrance, 1)])
+  for _ in 0..solution.steps() {
+    var beyond = Map<Int, Int>()
+    for cell, count in ways {
+      for other in maze.neighbors(cell) {
+        // There may be more ways than an Int can count, and two are enough to know.
+        if not seen.has(other) { beyond[other] = min((beyond.get(other) else 0) + count, 2) }
+      }
+    }
+
+    seen.extend(beyond.keys())
+    ways = beyond
+  }
+
+  ways.get(solution.exit) == 1
+}
+
 fn distances_from(maze: Maze, start: Cell) -> List<Int> {
   var distances = List.filled(maze.layout.cell_count, -1), queue = Deque<Cell>()
   distances[start] = 0
@@ -96,12 +122,13 @@ fn has_needless_dead_end(maze: Maze) -> Bool {
   })
 }
 
-fn keep_solution(shape: Shape, style: Style, limit: Duration) {
+// Any `limit` is on the time to carve the maze and add its loops.
+fn keep_solution(shape: Shape, style: Style, limit: Duration?) {
   name = "{shape.name}, {style}"
   var rng = random.new(1)
   started = Clock.monotonic()
   var maze = carve(shape.layout, style, edit rng, shape.fixed, shape.doors)
-  route = copy maze.solution.route
+  (route, dead_ends) = (copy maze.solution.route, maze.dead_ends().size)
   loops = maze.remove_dead_ends(edit rng, keep_solution: true)
   took = Clock.monotonic() - started
 
@@ -109,10 +136,14 @@ fn keep_solution(shape: Shape, style: Style, limit: Duration) {
   if maze.solution.route != route { panic("{name}: the solution changed") }
   if not is_only_shortest_way(maze) { panic("{name}: another way is as short") }
   if has_needless_dead_end(maze) { panic("{name}: a dead end could have been removed") }
-  if took >= limit { panic("{name}: that's too slow") }
+  if maze.dead_ends().size > dead_ends / 2 { panic("{name}: most dead ends are left") }
+  if limit is some(most) and took >= most { panic("{name}: that's too slow") }
 }
 
 fn main() {
+  for style in Style.all { keep_solution(open_squares(300), style, 10s) }
+  keep_solution(open_squares(1_000), :merging, limit: none)
+
   // Loop-erased walking is left out, since it's slow to carve these.
   for seed in 0..12 {
     keep_solution(draw_branches(seed), if seed % 3 == 0 { :backtracking } else { :merging }, 5s)
