@@ -66,7 +66,7 @@ pub fn bound_distances(
 
 // Searches breadth first from a new passage, through just the cells whose lower bounds it lowers.
 // The upper bounds of other cells may now be loose, but are still true.
-pub fn shorten(edit bounds: List<Bounds>, passages: Passages, a: Cell, b: Cell) {
+pub fn shorten(edit bounds: [Bounds], passages: Passages, a: Cell, b: Cell) {
   proved require is_gradual_but(bounds, passages, a, b)
   claim is_gradual(bounds, passages)
   claim every cell, bound in bounds { bound.at_least <= (old bounds)[cell].at_least }
@@ -83,9 +83,11 @@ pub fn shorten(edit bounds: List<Bounds>, passages: Passages, a: Cell, b: Cell) 
     }
 
     cell = queue[at]
+    here = bounds[cell]
     for exit, other in passages.exits[cell] {
+      invariant bounds[cell] == here
       invariant every i in 0..exit {
-        bounds[passages.exits[cell][i]].at_least <= bounds[cell].at_least + 1
+        bounds[passages.exits[cell][i]].at_least <= here.at_least + 1
       }
 
       invariant every c in 0..bounds.size {
@@ -94,8 +96,8 @@ pub fn shorten(edit bounds: List<Bounds>, passages: Passages, a: Cell, b: Cell) 
           or any i in at + 1..queue.size { queue[i] == c }
       }
 
-      if bounds[other].at_least > bounds[cell].at_least + 1 {
-        bounds[other] = bounds[other].by_way_of(bounds[cell])
+      if bounds[other].at_least > here.at_least + 1 {
+        bounds[other] = bounds[other].by_way_of(here)
         queue.push(other)
       }
     }
