@@ -13,9 +13,9 @@ import ./core/impossible { is_impossible, meets }
 import ./core/keeping { Keeper }
 import ./core/layout as layouts { is_ascending, lists }
 import ./core/loops { open_dead_ends }
-import ./core/parts { find_cut_off, same_walls_cut_off }
+import ./core/parts { find_cut_off }
 import ./core/passages { Passages }
-import ./core/reasons { explains, explains_saved, shut_borders }
+import ./core/reasons { explains, explains_saved }
 import ./core/refusals
 import ./core/revising { solve_again }
 import ./core/rooms { open_walls_among }
@@ -167,7 +167,6 @@ pub fn restore(
   if not survey.reaches_all() {
     shut = layout.borders.filter(((a, b)) => not open.is_open(a, b))
     cut_off = find_cut_off(layout, shut) else panic("no cell is cut off")
-    proof same_walls_cut_off(layout, shut, shut_borders(layout, passages), cut_off)
     fail :cut_off(cut_off)
   }
 

@@ -56,7 +56,6 @@ proof fn walk_stays_inside(
   decreases cells.size
 
   if cells.size > 1 {
-    prove passages.joins(from, cells[1])
     prove lists(layout.borders, from, cells[1]) and not lists(fixed.walls, from, cells[1])
     walk_stays_inside(passages, layout, fixed, group, cells[1..], cells[1], to)
   }

@@ -35,12 +35,16 @@ pub fn open_dead_ends(
   var remaining = dead_ends.size
   rng.shuffle(edit dead_ends)
   for cell in dead_ends {
-    // `opened` counts the passages that are new, and no passage has been shut.
+    // `opened` counts the passages that are new.
     invariant count_open(layout, passages) == count_open(layout, old passages) + opened
+
+    // No passage has been shut.
     invariant passages.includes(old passages)
 
-    // No loop so far has spoiled what's kept, and `keeper` knows about all of them.
+    // No loop so far has spoiled what's kept.
     invariant keeper.kept() == (old keeper).kept() and keeper.accepts(old passages, passages)
+
+    // `keeper` knows about all of those loops.
     invariant keeper.describes(passages)
 
     if opened == max_loops or remaining <= leave { break }

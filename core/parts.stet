@@ -110,11 +110,5 @@ pub proof fn same_walls_cut_off(layout: Layout, walls: [Pair], same: [Pair], cut
 
   prove every cell in 0..layout.cell_count {
     part_size(layout, walls, cell) == part_size(layout, same, cell)
-  } by {
-    count_same(
-      range_list(0, layout.cell_count),
-      other => not are_parted(layout, walls, cell, other),
-      other => not are_parted(layout, same, cell, other),
-    )
   }
 }

@@ -50,6 +50,7 @@ pub fn solve_again(
   proof measures_walks(survey, passages)
   if not ends_can_stay(passages, survey, earlier.entrance) { return suggest(passages, survey) }
 
+  // No cell is farther from the exit than the entrance is, so the ends are still far apart.
   proof depth_limits_distances(survey, passages, survey.distances[earlier.entrance])
   solve(passages, survey, earlier.entrance)
 }
